@@ -1,0 +1,78 @@
+// Chooses which way to round each entry of a matrix.
+//
+// The sensitivities rank the 16 ways to round, and exact measurement decides whether one is good
+// enough. So a poor ranking can cost some accuracy, but can't break a bound or fail a position.
+import half { F16 }
+import ./accuracy { Errors }
+import ./neighbors { Neighbors }
+import ./optics { Matrix, Sensitivity }
+
+pub data Rounding { matrix: Matrix<F16>, errors: Errors }
+
+pub type Outcome =
+  | stored(Rounding)
+  | missed(Errors)  // No rounding meets both bounds. These are the errors of the best ranked.
+  | out_of_range    // An entry is too large for 16 bits.
+
+// A number with a bit for each entry, which is set if that entry goes to its further neighbor.
+type Way = Int where 0 <= it < 16
+
+pub fn choose(truth: Matrix<F64>, bounds: Errors) -> Outcome {
+  if not truth.entries().all(neighbors.is_in_range) { return :out_of_range }
+
+  choices = truth.map(neighbors.around)
+  ways = ranked_ways(truth, choices, bounds)
+  for way in ways {
+    matrix = rounded(choices, way)
+    errors = accuracy.measure(truth, matrix)
+    if errors.are_within(bounds) { return :stored(Rounding { matrix, errors }) }
+  }
+
+  :missed(accuracy.measure(truth, rounded(choices, ways[0])))
+}
+
+fn rounded(choices: Matrix<Neighbors>, way: Way) -> Matrix<F16> {
+  Matrix {
+    a: if way & 1 == 0 { choices.a.nearest } else { choices.a.other },
+    b: if way & 2 == 0 { choices.b.nearest } else { choices.b.other },
+    c: if way & 4 == 0 { choices.c.nearest } else { choices.c.other },
+    d: if way & 8 == 0 { choices.d.nearest } else { choices.d.other },
+  }
+}
+
+// Puts the most promising first. The sort is stable, so a tie goes to the nearer neighbor.
+fn ranked_ways(truth: Matrix<F64>, choices: Matrix<Neighbors>, bounds: Errors) -> [Way; 16] {
+  sensitivity = optics.sensitivity(truth)
+  var ways: [Way; 16] = [0, 1, 2, 3, 4, 5, 6, 7, 8, 9, 10, 11, 12, 13, 14, 15]
+  ways.sort_by(way => strain(predict(sensitivity, truth, rounded(choices, way)), bounds))
+  ways
+}
+
+// Estimates the errors, to first order.
+fn predict(sensitivity: Sensitivity, truth: Matrix<F64>, stored: Matrix<F16>) -> Errors {
+  Errors {
+    determinant: change(sensitivity.determinant, truth, stored).abs(),
+    back_focus: change(sensitivity.back_focus, truth, stored).abs(),
+  }
+}
+
+fn change(slopes: Matrix<F64>, truth: Matrix<F64>, stored: Matrix<F16>) -> F64 {
+  var total = 0.0
+  for i in 0..4 {
+    total += slopes.entries()[i] * (neighbors.widen(stored.entries()[i]) - truth.entries()[i])
+  }
+
+  total
+}
+
+// The share of its bound that each error takes up, with the larger share first.
+fn strain(errors: Errors, bounds: Errors) -> (F64, F64) {
+  determinant = share(errors.determinant, bounds.determinant)
+  back_focus = share(errors.back_focus, bounds.back_focus)
+  (max(determinant, back_focus), min(determinant, back_focus))
+}
+
+// There's nothing to go by if the error is NaN, as for a lens with no focus, or if both are zero.
+fn share(error: F64, bound: F64) -> F64 {
+  if error > 0.0 { error / bound.abs() } else { 0.0 }
+}

@@ -1,0 +1,121 @@
+import random
+
+fn matrix(a: F64, b: F64, c: F64, d: F64) -> Matrix<F64> { Matrix { a, b, c, d } }
+
+fn limits(determinant: F64, back_focus: F64) -> Errors { Errors { determinant, back_focus } }
+
+fn stored_values(truth: Matrix<F64>, bounds: Errors) -> Matrix<F64>? {
+  :stored(rounding) = choose(truth, bounds) else return none
+  rounding.matrix.map(neighbors.widen)
+}
+
+// The gap between 16-bit values from 1 to 2.
+const gap = 1.0 / 1024.0
+
+test "a matrix of 16-bit values is stored as it is, even with bounds of zero" {
+  truth = matrix(1.0, 8.0, -0.03125, 0.75)
+  expect stored_values(truth, limits(0.0, 0.0)) == truth
+}
+
+test "an entry is rounded the further way if that cancels another's error" {
+  // Rounding both down would take 0.85 of a gap from the determinant.
+  truth = matrix(1.0 + 0.4 * gap, 0.0, -1.0, 1.0 + 0.45 * gap)
+  expect stored_values(truth, limits(0.2 * gap, gap)) == matrix(1.0, 0.0, -1.0, 1.0 + gap)
+}
+
+test "the tighter bound decides" {
+  // The determinant is a + c, and the back focus is -a/c.
+  truth = matrix(1.0 + 0.3 * gap, -1.0, 1.0 + 0.6 * gap, 1.0)
+  expect stored_values(truth, limits(1.0, 0.5 * gap)) == matrix(1.0, -1.0, 1.0, 1.0)
+  expect stored_values(truth, limits(0.5 * gap, 1.0)) == matrix(1.0, -1.0, 1.0 + gap, 1.0)
+
+  // Each of those bounds can be met, but not both at once.
+  expect choose(truth, limits(0.5 * gap, 0.5 * gap)) is :missed(_)
+}
+
+test "an entry that affects nothing goes to its nearest neighbor" {
+  truth = matrix(1.0, 1.0 + 0.9 * gap, 0.0, 1.0)
+  expect stored_values(truth, limits(1.0, 1.0)) == matrix(1.0, 1.0 + gap, 0.0, 1.0)
+}
+
+test "a lens with no focus is rounded for its determinant" {
+  truth = matrix(1.0 + 0.4 * gap, 5.0, 0.0, 1.0 + 0.45 * gap)
+  expect stored_values(truth, limits(1.0, 0.0)) == matrix(1.0, 5.0, 0.0, 1.0 + gap)
+}
+
+test "a weak lens doesn't lose its focus, though the sensitivities favor that" {
+  expect stored_values(matrix(1.0, 0.0, 1e-9, 1.0), limits(1.0, 1e9))?.c == F64(1).ldexp(-24)
+}
+
+test "an entry beyond the largest 16-bit value is out of range" {
+  var entries = [1.0, 1.0, 1.0, 1.0]
+  entries[each(0..4)] = each(65_504.5, -1e300)
+  [a, b, c, d] = entries
+  expect choose(matrix(a, b, c, d), limits(1e308, 1e308)) is :out_of_range
+}
+
+fn every_rounding(truth: Matrix<F64>) -> List<Matrix<F16>> {
+  pairs = truth.entries().map(neighbors.around).map(pair => [pair.nearest, pair.other])
+  var all = List<Matrix<F16>>()
+  for a in pairs[0] {
+    for b in pairs[1] {
+      for c in pairs[2] {
+        for d in pairs[3] { all.push(Matrix { a, b, c, d }) }
+      }
+    }
+  }
+
+  all
+}
+
+// Most are of a lens's size, and the rest are zero, already 16-bit, subnormal or far smaller.
+fn random_entry(edit rng: random.Rng) -> F64 {
+  x = 2.0 * rng.float() - 1.0
+  match rng.below(12) {
+    0 => 0.0
+    1 => neighbors.widen(F16.from_f64(x))
+    2 => x.ldexp(-14 - rng.below(14))
+    3 => x.ldexp(-rng.below(1075))
+    else => x.ldexp(rng.below(24) - 8)
+  }
+}
+
+// The bounds are one rounding's own errors, or a hair less, so that they're met only just or
+// missed.
+test "agrees with trying every rounding" (seed: u32, is_tighter: [Bool; 2]) {
+  var rng = random.new(seed)
+  truth = matrix(0.0, 0.0, 0.0, 0.0).map(_ => random_entry(edit rng))
+  all = every_rounding(truth)
+  edge = accuracy.measure(truth, all[rng.below(16)])
+  bounds = limits(
+    if is_tighter[0] { edge.determinant.nextafter(0.0) } else { edge.determinant },
+    if is_tighter[1] { edge.back_focus.nextafter(0.0) } else { edge.back_focus },
+  )
+
+  good = all.filter(stored => accuracy.measure(truth, stored).are_within(bounds))
+  match choose(truth, bounds) {
+    :stored(rounding) => {
+      expect good.has(rounding.matrix)
+      expect rounding.errors == accuracy.measure(truth, rounding.matrix)
+    }
+    :missed(errors) => {
+      expect good.is_empty()
+      expect all.any(stored => accuracy.measure(truth, stored) == errors)
+    }
+    :out_of_range => expect false
+  }
+}
+
+test "with room to spare, the choice is the best but for second-order terms" (seed: u32) {
+  var rng = random.new(seed)
+  (a, b, c) = (0.2 + rng.float(), 50.0 * rng.float(), -0.01 - 0.03 * rng.float())
+  truth = matrix(a, b, c, (1.0 + b * c) / a)
+  bounds = limits(0.01, 0.5)
+  :stored(chosen) = choose(truth, bounds) else panic("these bounds are loose")
+  for stored in every_rounding(truth) {
+    errors = accuracy.measure(truth, stored)
+    larger_share = max(errors.determinant / 0.01, errors.back_focus / 0.5)
+    expect chosen.errors.determinant / 0.01 <= larger_share + 0.002
+    expect chosen.errors.back_focus / 0.5 <= larger_share + 0.002
+  }
+}
