@@ -12,7 +12,7 @@ pub data Sensitivity { determinant: Matrix<F64>, back_focus: Matrix<F64> }
 
 pub fn Matrix.entries<T: Plain>(self) -> [T; 4] { [@a, @b, @c, @d] }
 
-pub fn Matrix.map<T: Plain, U: Plain>(self, f: fn(T) -> U) -> Matrix<U> {
+pub fn Matrix.map<T: Plain, U: Plain, E>(self, f: fn(T) -> U fails E) -> Matrix<U> {
   Matrix { a: f(@a), b: f(@b), c: f(@c), d: f(@d) }
 }
 
