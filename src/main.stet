@@ -41,7 +41,7 @@ fn run(options: Options) -> Bool {
   outcomes = positions.map(position => rounding.choose(position.matrix, bounds))
 
   io.save(out, packing.encode(outcomes)) catch e { fail Failure.write_failed("{e}") }
-  io.write_stdout(report.text(positions, outcomes)) catch e {
+  io.write_stdout(report.text(positions, outcomes, bounds)) catch e {
     fail Failure.write_failed("the table was written, but the report was lost: {e}")
   }
 

@@ -27,7 +27,14 @@ fn with_tool(scene: fn()) {
 
 test "a lens that meets its bounds is stored whole" with scenarios {
   with_tool(() => {
-    expect run_command(loose) == CommandResult { stdout: "Stored 3 of 3 positions.\n" }
+    stdout = """
+      Stored 3 of 3 positions.
+      Worst errors in the table:
+        determinant 0.000245 at middle (slot 1), bound 0.001
+        back focus  0.00782 at middle (slot 1), bound 0.01
+
+      """
+    expect run_command(loose) == CommandResult { stdout }
     expect read_file_bytes("table") == concat([wide, middle, tele])
   })
 }
@@ -36,7 +43,13 @@ test "a position that misses its bounds is listed, and its slot is marked" with 
   with_tool(() => {
     stdout = """
       Stored 2 of 3 positions.
-      FAILED middle (slot 1): no rounding meets both bounds
+      FAILED middle (slot 1): no rounding meets both bounds (best try: determinant 0.000245, back focus 0.00782)
+      Worst errors in the table:
+        determinant 0 at wide (slot 0), bound 0.001
+        back focus  0 at wide (slot 0), bound 0.005
+      Worst errors, counting failures:
+        determinant 0.000245 at middle (slot 1), bound 0.001
+        back focus  0.00782 at middle (slot 1), bound 0.005
 
       """
     expect run_command(tight) == CommandResult { exit_code: 1, stdout }
@@ -49,7 +62,7 @@ test "so is one that's too large, and its name can't disturb the report" with sc
     write_file("lens.csv", "position,a,b,c,d\n\"far\nout\",1,70000,0,1\n")
     stdout = """
       Stored 0 of 1 position.
-      FAILED far\u{fffd}out (slot 0): an entry is outside the 16-bit range of -65504 to 65504
+      FAILED far\u{fffd}out (slot 0): an entry is outside -65504 to 65504
 
       """
     expect run_command(loose) == CommandResult { exit_code: 1, stdout }

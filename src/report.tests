@@ -1,0 +1,67 @@
+import half { F16 }
+import ./optics { Matrix }
+import ./rounding { Rounding }
+
+const identity = Matrix { a: 1.0, b: 0.0, c: 0.0, d: 1.0 }
+
+fn stored(determinant: F64, back_focus: F64) -> Outcome {
+  errors = Errors { determinant, back_focus }
+  :stored(Rounding { matrix: identity.map(F16.from_f64), errors })
+}
+
+fn report_of(outcomes: [Outcome]) -> Text {
+  positions = List.filled_by(outcomes.size, i => Position { name: "p{i}", matrix: identity })
+  text(positions, outcomes, Errors { determinant: 0.5, back_focus: 4.0 })
+}
+
+test "each property has its own worst position, and a tie goes to the first" {
+  outcomes = [
+    Outcome.out_of_range,
+    stored(0.1, 3.0),
+    :missed(Errors { determinant: 0.75, back_focus: 1.0 }),
+    stored(0.25, 2.0),
+    stored(0.25, 3.0),
+  ]
+
+  expect report_of(outcomes) == """
+    Stored 3 of 5 positions.
+    FAILED p0 (slot 0): an entry is outside -65504 to 65504
+    FAILED p2 (slot 2): no rounding meets both bounds (best try: determinant 0.75, back focus 1)
+    Worst errors in the table:
+      determinant 0.25 at p3 (slot 3), bound 0.5
+      back focus  3 at p1 (slot 1), bound 4
+    Worst errors, counting failures:
+      determinant 0.75 at p2 (slot 2), bound 0.5
+      back focus  3 at p1 (slot 1), bound 4
+
+    """
+}
+
+test "an empty table has no worst errors" {
+  expect report_of([:missed(Errors { determinant: 0.0, back_focus: F64.infinity() })]) == """
+    Stored 0 of 1 position.
+    FAILED p0 (slot 0): no rounding meets both bounds (best try: determinant 0, back focus Infinity)
+    Worst errors, counting failures:
+      determinant 0 at p0 (slot 0), bound 0.5
+      back focus  Infinity at p0 (slot 0), bound 4
+
+    """
+}
+
+test "an error is rounded up to three digits, or to a bound that it meets" {
+  expect shown(0.0, 1.0) == 0.0
+  expect shown(0.000123, 1.0) == 0.000123
+  expect shown(0.00012301, 1.0) == 0.000124
+  expect shown(999.01, 1.0) == 1000.0
+  expect shown(0.12341, 0.12345) == 0.12345
+  expect shown(0.12346, 0.12345) == 0.124
+}
+
+test "an error is never shown smaller, or on the wrong side of its bound" (bits: u64, step: i8) {
+  error = F64.from_bits(bits).abs()
+  if error.is_nan() { return }
+
+  bound = error * (1.0 + F64(step) / 10_000.0)
+  expect shown(error, bound) >= error
+  expect (shown(error, bound) <= bound) == (error <= bound)
+}
