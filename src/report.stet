@@ -26,7 +26,8 @@ pub fn text(positions: [Position], outcomes: [Outcome], bounds: Errors) -> Text 
     }
   }
 
-  var report = "Stored {stored.size} of {outcomes.size.with_noun("position", "positions")}.\n"
+  total = outcomes.size.with_noun("position", "positions")
+  var report = "Stored {stored.size.with_commas()} of {total}.\n"
   report.add(failures)
   if not stored.is_empty() {
     report.add("Worst errors in the table:\n{worst_text(positions, stored, bounds)}")

@@ -1,0 +1,129 @@
+#!/usr/bin/env python3
+"""Checks the built program's tables and reports against the spec, in exact fractions.
+
+It shares nothing with the program: the 16-bit values come from Python's struct module.
+"""
+import bisect
+import itertools
+import math
+import os
+import random
+import re
+import struct
+import subprocess
+from fractions import Fraction
+
+POSITIVE = struct.unpack("<31744e", struct.pack("<31744H", *range(0x7C00)))
+HALVES = [-x for x in reversed(POSITIVE[1:])] + list(POSITIVE)
+FAILED_SLOT = b"\x00\x7e" * 4
+
+
+def neighbors(x):
+    if abs(x) > HALVES[-1]:
+        return set()
+    return {HALVES[bisect.bisect_right(HALVES, x) - 1], HALVES[bisect.bisect_left(HALVES, x)]}
+
+
+def properties(matrix):
+    a, b, c, d = map(Fraction, matrix)
+    return a * d - b * c, -a / c if c else None
+
+
+def errors(truth, stored):
+    (true_det, true_focus), (det, focus) = properties(truth), properties(stored)
+    if focus is None or true_focus is None:
+        return abs(det - true_det), 0 if focus == true_focus else math.inf
+    return abs(det - true_det), abs(focus - true_focus)
+
+
+def roundings(truth):
+    return list(itertools.product(*map(neighbors, truth)))
+
+
+def meets(found, bounds):
+    return found[0] <= bounds[0] and found[1] <= bounds[1]
+
+
+def run(lens, bounds):
+    with open("lens.csv", "w") as file:
+        file.write("position,a,b,c,d\n")
+        file.writelines(f"p{i},{a!r},{b!r},{c!r},{d!r}\n" for i, (a, b, c, d) in enumerate(lens))
+    options = ["-o", "table", "--det-bound", repr(bounds[0]), "--focus-bound", repr(bounds[1])]
+    done = subprocess.run([os.environ["PROGRAM"], "lens.csv", *options], capture_output=True, text=True)
+    assert done.stderr == "", done.stderr
+    with open("table", "rb") as file:
+        return done.returncode, done.stdout, file.read()
+
+
+def check(lens, bounds, every=1):
+    """Checks one run, or just every so many of its positions. Returns how many failed."""
+    code, report, table = run(lens, bounds)
+    assert len(table) == 8 * len(lens)
+    failed = [i for i in range(len(lens)) if table[8 * i : 8 * i + 8] == FAILED_SLOT]
+    assert re.findall(r"^FAILED (p\d+) ", report, re.M) == [f"p{i}" for i in failed]
+    assert report.startswith(f"Stored {len(lens) - len(failed):,} of {len(lens):,} ")
+    assert code == (1 if failed else 0)
+
+    stored_errors = {}
+    for i in range(0, len(lens), every):
+        truth, slot = lens[i], table[8 * i : 8 * i + 8]
+        if slot == FAILED_SLOT:
+            assert not any(meets(errors(truth, m), bounds) for m in roundings(truth)), (truth, bounds)
+        else:
+            stored = struct.unpack("<4e", slot)
+            assert stored in roundings(truth), (truth, stored)
+            stored_errors[i] = errors(truth, stored)
+            assert meets(stored_errors[i], bounds), (truth, bounds)
+
+    if stored_errors:
+        lines = report.split("Worst errors in the table:\n")[1].splitlines()
+        for which in (0, 1):
+            shown, i = re.search(r"(\S+) at p(\d+) ", lines[which]).groups()
+            shown, i = float(shown), int(i)
+            assert all(found[which] <= shown <= bounds[which] for found in stored_errors.values())
+            there = errors(lens[i], struct.unpack_from("<4e", table, 8 * i))[which]
+            assert shown <= math.nextafter(float(there) * 1.01, math.inf), report
+    return len(failed)
+
+
+def zoom(count):
+    """A 24 to 70 mm zoom of two thin lenses, whose focal lengths are -50 and 35."""
+    lens = []
+    for i in range(count):
+        focal_length = 24 + 46 * i / (count - 1)
+        gap = 1750 / focal_length - 15
+        lens.append((1 + gap / 50, gap, -1 / focal_length, 1 - gap / 35))
+    return lens
+
+
+def odd_entry(rng):
+    x = rng.uniform(-1, 1)
+    half = rng.choice(HALVES)
+    odd = [0.0, -0.0, half, math.nextafter(half, 0), 65504.0, x * 70000, x * 1e-5, x * 1e-7]
+    return rng.choice(odd + [math.ldexp(x, -rng.randrange(1075))] + [x * 2, x * 100] * 4)
+
+
+def main():
+    rng = random.Random(1)
+    assert check(zoom(500), (0.002, 0.05)) == 0
+    assert 0 < check(zoom(500), (0.0002, 0.01)) < 500
+
+    odd = [tuple(odd_entry(rng) for _ in range(4)) for _ in range(1500)]
+    for bounds in [(0.0, 0.0), (1e-300, 1e300), (1e-6, 1e-3), (0.01, 1.0), (1.7e308, 1.7e308)]:
+        assert 0 < check(odd, bounds) < len(odd)
+
+    # Bounds that are within a float's last bit of what some rounding achieves.
+    for truth in zoom(60) + odd[:120]:
+        options = [errors(truth, stored) for stored in roundings(truth)]
+        best = min(options, default=(math.inf,))
+        if max(best) < 1e300:
+            for toward in (0, math.inf):
+                check([truth], (math.nextafter(float(best[0]), toward), 1e300))
+                check([truth], (1e300, math.nextafter(float(min(e[1] for e in options)), toward)))
+            check([truth], tuple(map(float, best)))
+
+    # Far more positions than a small controller could hold.
+    assert 0 < check(zoom(65536), (0.0002, 0.01), every=97) < 65536
+
+
+main()
