@@ -18,17 +18,76 @@ pub type Outcome =
 type Way = Int where 0 <= it < 16
 
 pub fn choose(truth: Matrix<F64>, bounds: Errors) -> Outcome {
+  claim (result is :out_of_range) == not is_in_range(truth)
+
+  // What's stored is a rounding of the truth that meets both bounds, with its own errors.
+  claim if result is :stored(rounding) {
+    is_rounding_of(rounding.matrix, truth)
+      and identical(rounding.errors, accuracy.measure(truth, rounding.matrix))
+      and rounding.errors.determinant <= bounds.determinant
+      and rounding.errors.back_focus <= bounds.back_focus
+  }
+
+  // A position that could have been stored is never refused.
+  claim if result is :missed(_) {
+    every matrix: Matrix<F16> {
+      if is_rounding_of(matrix, truth) { misses(accuracy.measure(truth, matrix), bounds) }
+    }
+  }
+
   if not truth.entries().all(neighbors.is_in_range) { return :out_of_range }
 
   choices = truth.map(neighbors.around)
   ways = ranked_ways(truth, choices, bounds)
-  for way in ways {
+  for tried, way in ways {
+    invariant every i in 0..tried {
+      misses(accuracy.measure(truth, rounded(choices, ways[i])), bounds)
+    }
+
     matrix = rounded(choices, way)
     errors = accuracy.measure(truth, matrix)
     if errors.are_within(bounds) { return :stored(Rounding { matrix, errors }) }
   }
 
+  prove every way: Way {
+    misses(accuracy.measure(truth, rounded(choices, way)), bounds)
+  }
+
+  prove every matrix: Matrix<F16> {
+    if is_rounding_of(matrix, truth) { matrix == rounded(choices, way_to(matrix, choices)) }
+  }
+
   :missed(accuracy.measure(truth, rounded(choices, ways[0])))
+}
+
+spec fn is_in_range(truth: Matrix<F64>) -> Bool {
+  truth.a.abs() <= 65_504.0
+    and truth.b.abs() <= 65_504.0
+    and truth.c.abs() <= 65_504.0
+    and truth.d.abs() <= 65_504.0
+}
+
+spec fn is_rounding_of(matrix: Matrix<F16>, truth: Matrix<F64>) -> Bool {
+  is_neighbor(matrix.a, truth.a)
+    and is_neighbor(matrix.b, truth.b)
+    and is_neighbor(matrix.c, truth.c)
+    and is_neighbor(matrix.d, truth.d)
+}
+
+spec fn is_neighbor(entry: F16, x: F64) -> Bool {
+  neighbors.is_in_range(x)
+    and (entry == neighbors.around(x).nearest or entry == neighbors.around(x).other)
+}
+
+spec fn misses(errors: Errors, bounds: Errors) -> Bool {
+  not (errors.determinant <= bounds.determinant and errors.back_focus <= bounds.back_focus)
+}
+
+spec fn way_to(matrix: Matrix<F16>, choices: Matrix<Neighbors>) -> Int {
+  Int(matrix.a != choices.a.nearest)
+    + 2 * Int(matrix.b != choices.b.nearest)
+    + 4 * Int(matrix.c != choices.c.nearest)
+    + 8 * Int(matrix.d != choices.d.nearest)
 }
 
 fn rounded(choices: Matrix<Neighbors>, way: Way) -> Matrix<F16> {
@@ -42,6 +101,8 @@ fn rounded(choices: Matrix<Neighbors>, way: Way) -> Matrix<F16> {
 
 // Puts the most promising first. The sort is stable, so a tie goes to the nearer neighbor.
 fn ranked_ways(truth: Matrix<F64>, choices: Matrix<Neighbors>, bounds: Errors) -> [Way; 16] {
+  claim every way: Way { result.has(way) }
+
   sensitivity = optics.sensitivity(truth)
   var ways: [Way; 16] = [0, 1, 2, 3, 4, 5, 6, 7, 8, 9, 10, 11, 12, 13, 14, 15]
   ways.sort_by(way => strain(predict(sensitivity, truth, rounded(choices, way)), bounds))
