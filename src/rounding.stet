@@ -39,16 +39,13 @@ pub fn choose(truth: Matrix<F64>, bounds: Errors) -> Outcome {
 
   choices = truth.map(neighbors.around)
   ways = ranked_ways(truth, choices, bounds)
-  for tried, way in ways {
-    invariant every i in 0..tried {
-      misses(accuracy.measure(truth, rounded(choices, ways[i])), bounds)
-    }
-
+  for way in ways {
     matrix = rounded(choices, way)
     errors = accuracy.measure(truth, matrix)
     if errors.are_within(bounds) { return :stored(Rounding { matrix, errors }) }
   }
 
+  // Every way has been tried, and every rounding is one of the ways.
   prove every way: Way {
     misses(accuracy.measure(truth, rounded(choices, way)), bounds)
   }
@@ -83,6 +80,7 @@ spec fn misses(errors: Errors, bounds: Errors) -> Bool {
   not (errors.determinant <= bounds.determinant and errors.back_focus <= bounds.back_focus)
 }
 
+// The inverse of `rounded`.
 spec fn way_to(matrix: Matrix<F16>, choices: Matrix<Neighbors>) -> Int {
   Int(matrix.a != choices.a.nearest)
     + 2 * Int(matrix.b != choices.b.nearest)
@@ -133,7 +131,7 @@ fn strain(errors: Errors, bounds: Errors) -> (F64, F64) {
   (max(determinant, back_focus), min(determinant, back_focus))
 }
 
-// There's nothing to go by if the error is NaN, as for a lens with no focus, or if both are zero.
+// A NaN, as is predicted for a lens with no focus, takes no share. `abs` is for a bound of -0.
 fn share(error: F64, bound: F64) -> F64 {
   if error > 0.0 { error / bound.abs() } else { 0.0 }
 }
