@@ -9,7 +9,8 @@
 - **Do "the worst errors across every position" count the failed ones?** The report gives both: the
   worst in the table and, if any position missed its bounds, the worst with those counted too.
 - **What's the back-focus error where there's no focus (C = 0)?** C is stored as 0, so the stored
-  lens has no focus either, and the error counts as 0. Rounding any other C to 0 is an infinite error.
+  lens has no focus either, and the error counts as 0.
+  Rounding any other C to 0 is an infinite error.
 
 ## Rules that must always hold
 1. Each stored entry is one of the two 16-bit values next to the true one.
@@ -20,3 +21,21 @@
    another position from its slot.
 6. The report never makes an error look smaller than it is.
 7. A run that goes wrong never costs me my calibration file or leaves me half a table.
+
+## Other rules
+- The true value of an entry or a bound is the 64-bit float nearest to what was written.
+- An entry that's a 16-bit value already is stored unchanged.
+- An entry beyond ±65,504 isn't between two 16-bit values, so its position fails whatever the
+  bounds are. It has no errors to report.
+- An error may equal its bound, and a bound may be 0.
+- The determinant is compared with the input's own, which needn't be 1.
+- Only a C of exactly 0 means no focus. One such as 1e-17 is a very distant focus, which will fail.
+- Of the roundings that meet both bounds, it prefers the one whose larger error, as a share of its
+  bound, is predicted to be least. A tie goes by the other error, and then to the nearer neighbors.
+- A failure's "best try" is its best-ranked rounding. If its errors are finite, the position can
+  be stored with those as the bounds.
+- A reported error is rounded up to three digits, or to its bound if it meets that and the bound is
+  nearer. If positions tie for the worst, the first is named.
+- Columns may come in any order and either case, and others are ignored. A position's name is only
+  a label: rows aren't sorted, and names may repeat.
+- A malformed row, or a file with no positions, stops the run before the table is touched.
