@@ -14,7 +14,7 @@ Build it with `stet build`, which writes tmp/main. Then try the sample, a 24 to 
       determinant 0.00029 at 35mm (slot 2), bound 0.001
       back focus  0.011 at 60mm (slot 5), bound 0.03
 
-With `--focus-bound 0.01`, three positions fail, and each gets a line like this:
+With `--focus-bound 0.01`, two positions fail, and each gets a line like this:
 
     FAILED 35mm (slot 2): no rounding meets both bounds (best try: determinant 0.00029, back focus 0.0105)
 
