@@ -48,6 +48,30 @@ test "an empty table has no worst errors" {
     """
 }
 
+test "each error is shortened against its own bound, in every line" {
+  // Three digits would take the errors that meet their bounds past them.
+  bounds = Errors { determinant: 0.12345, back_focus: 6.7891 }
+  outcomes = [
+    Outcome.missed(Errors { determinant: 0.12341, back_focus: 7.0001 }),
+    :missed(Errors { determinant: 0.20001, back_focus: 6.7881 }),
+    stored(0.12342, 6.7882),
+  ]
+
+  positions = List.filled_by(3, i => Position { name: "p{i}", matrix: identity })
+  expect text(positions, outcomes, bounds) == """
+    Stored 1 of 3 positions.
+    FAILED p0 (slot 0): no rounding meets both bounds (best try: determinant 0.12345, back focus 7.01)
+    FAILED p1 (slot 1): no rounding meets both bounds (best try: determinant 0.201, back focus 6.7891)
+    Worst errors in the table:
+      determinant 0.12345 at p2 (slot 2), bound 0.12345
+      back focus  6.7891 at p2 (slot 2), bound 6.7891
+    Worst errors, counting failures:
+      determinant 0.201 at p1 (slot 1), bound 0.12345
+      back focus  7.01 at p0 (slot 0), bound 6.7891
+
+    """
+}
+
 test "an error is rounded up to three digits, or to a bound that it meets" {
   expect shown(0.0, 1.0) == 0.0
   expect shown(0.000123, 1.0) == 0.000123

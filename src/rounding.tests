@@ -33,6 +33,29 @@ test "the tighter bound decides" {
   expect choose(truth, limits(0.5 * gap, 0.5 * gap)) is :missed(_)
 }
 
+test "a tie in the larger share goes by the other error" {
+  // The back focus takes the larger share whichever way d goes, and doesn't depend on d.
+  truth = matrix(1.0 + 0.4 * gap, 0.0, -1.0, 1.0 + 0.45 * gap)
+  expect stored_values(truth, limits(1.0, gap)) == matrix(1.0, 0.0, -1.0, 1.0 + gap)
+}
+
+fn missed_by(truth: Matrix<F64>, best_try: Matrix<F64>) -> Outcome {
+  :missed(accuracy.measure(truth, best_try.map(F16.from_f64)))
+}
+
+test "a failure's best try is its best-ranked rounding, and not its nearest" {
+  truth = matrix(1.0 + 0.4 * gap, 0.0, -1.0, 1.0 + 0.45 * gap)
+  expect choose(truth, limits(0.1 * gap, gap))
+    == missed_by(truth, matrix(1.0, 0.0, -1.0, 1.0 + gap))
+}
+
+test "a bound of zero ranks first what meets it, whatever its sign" {
+  // The determinant is a + c, which only stays as it is if they go opposite ways.
+  truth = matrix(1.0 + 0.25 * gap, -1.0, 1.0 + 0.75 * gap, 1.0)
+  expect choose(truth, limits(each(0.0, -0.0), 0.1 * gap))
+    == missed_by(truth, matrix(1.0, -1.0, 1.0 + gap, 1.0))
+}
+
 test "an entry that affects nothing goes to its nearest neighbor" {
   truth = matrix(1.0, 1.0 + 0.9 * gap, 0.0, 1.0)
   expect stored_values(truth, limits(1.0, 1.0)) == matrix(1.0, 1.0 + gap, 0.0, 1.0)
@@ -118,4 +141,32 @@ test "with room to spare, the choice is the best but for second-order terms" (se
     expect chosen.errors.determinant / 0.01 <= larger_share + 0.002
     expect chosen.errors.back_focus / 0.5 <= larger_share + 0.002
   }
+}
+
+// The ranking as NOTES.md gives it, with the derivatives worked by hand.
+fn model_rank(truth: Matrix<F64>, stored: Matrix<F16>, bounds: Errors) -> List<F64> {
+  [a, b, c, d] = truth.entries()
+  moved = stored.map(neighbors.widen)
+  (da, db, dc, dd) = (moved.a - a, moved.b - b, moved.c - c, moved.d - d)
+  shares = [
+    (d * da + a * dd - c * db - b * dc) / bounds.determinant,
+    (a * dc / (c * c) - da / c) / bounds.back_focus,
+  ]
+
+  shares.map(each => each.abs()).sorted_by(each => -each)
+}
+
+test "the choice, or else the best try, is the first by a plain ranking" (seed: u32) {
+  var rng = random.new(seed)
+  (a, b, c) = (0.2 + rng.float(), 50.0 * rng.float(), -0.01 - 0.03 * rng.float())
+  truth = matrix(a, b, c, (1.0 + b * c) / a)
+  bounds = limits(each(0.0, -0.0, 1e-5, 2e-4, 1.0), each(0.0, -0.0, 1e-3, 1e-2, 100.0))
+  ranked = every_rounding(truth).sorted_by(stored => model_rank(truth, stored, bounds))
+  measured =
+    ranked.map(stored => Rounding { matrix: stored, errors: accuracy.measure(truth, stored) })
+  expect choose(truth, bounds)
+    == match measured.first_where(each => each.errors.are_within(bounds)) {
+      some(first) => Outcome.stored(first)
+      none => :missed(measured[0].errors)
+    }
 }
