@@ -1,5 +1,9 @@
 // Finds the 16-bit floats on either side of a number.
+part proofs/neighbors
+
+import big { power }
 import half { F16 }
+import ./floats { Parts, f16_scale, f16_steps, f16_value, f64_value }
 
 // The largest finite F16. A number beyond it doesn't lie between two of them.
 pub const largest = 65_504.0
@@ -11,13 +15,59 @@ pub fn is_in_range(x: F64) -> Bool { x.abs() <= largest }
 
 pub fn widen(entry: F16) -> F64 { F64(entry.to_f32()) }
 
+// Whether entry is finite, and no other 16-bit value is at x or on the way to it.
+pub spec fn is_next_to(entry: F16, x: F64) -> Bool {
+  opaque
+  floats.is_finite_f16(entry) and every other: F16 {
+    not (f16_value(entry) < f16_value(other) <= f64_value(x))
+      and not (f64_value(x) <= f16_value(other) < f16_value(entry))
+  }
+}
+
 pub fn around(x: F64) -> Neighbors {
   require is_in_range(x)
 
-  nearest = F16.from_f64(x)
+  claim is_next_to(result.nearest, x) and is_next_to(result.other, x)
+  claim f16_value(result.nearest) <= f64_value(x) <= f16_value(result.other)
+    or f16_value(result.other) <= f64_value(x) <= f16_value(result.nearest)
 
-  // Rounding keeps the sign, even of a zero, and F16s of one sign are in the order of their bits.
-  size = widen(nearest).abs()
-  step = Int(size < x.abs()) - Int(size > x.abs())
-  Neighbors { nearest, other: F16.from_bits(u16(Int(nearest.bits()) + step)) }
+  parts = floats.split_f64(x)
+  (below, above) = bracket(parts)
+  sign = if parts.is_negative { 0x8000 } else { 0 }
+  (inner, outer) = (F16.from_bits(u16(sign + below)), F16.from_bits(u16(sign + above)))
+  proof is_finite_bracket(x, below, above)
+  proof nothing_between(x, below, above, inner, outer)
+
+  if F16.from_f64(x) == inner {
+    Neighbors { nearest: inner, other: outer }
+  } else {
+    Neighbors { nearest: outer, other: inner }
+  }
+}
+
+// Returns the bits of the F16s just below and just above a number's size.
+fn bracket(x: Parts) -> (Int, Int) {
+  proved require x.exponent == 0 or x.mantissa >= floats.f64_steps
+  claim is_bracket(result.0, result.1, x.size())
+
+  // An F16 keeps 11 of the mantissa's 53 bits, or fewer if it's subnormal.
+  exponent = max(x.exponent + 42 - f16_scale, 0)
+  dropped = exponent + f16_scale - x.exponent
+  kept = x.mantissa >> min(dropped, 53)
+  is_exact = kept << min(dropped, 53) == x.mantissa
+  below = exponent * f16_steps + kept
+
+  proof big.power_of_two_is_shift(min(dropped, 53))
+  proof big.power_of_two_is_monotonic(min(dropped, 53), dropped)
+  spec step = power(2, dropped)
+  prove kept * step <= x.mantissa < (kept + 1) * step
+  prove is_exact == (kept * step == x.mantissa)
+  proof floats.magnitude_of_parts(kept, exponent, f16_steps)
+  proof floats.magnitude_of_parts(kept + 1, exponent, f16_steps)
+  proof big.exponents_add(2, exponent, f16_scale)
+  proof big.exponents_add(2, dropped, x.exponent)
+  prove floats.f16_size(below) == kept * step * power(2, x.exponent)
+  prove floats.f16_size(below + 1) == (kept + 1) * step * power(2, x.exponent)
+
+  (below, if is_exact { below } else { below + 1 })
 }

@@ -32,6 +32,14 @@ test "both ends and the middle of every gap between two F16s" {
   }
 }
 
+test "a number of any size below the least F16 lies between that and zero" {
+  for exponent in -1074..-25 {
+    for sign in [1.0, -1.0] {
+      expect values_around(sign.ldexp(exponent)) == (0.0, sign.ldexp(-24))
+    }
+  }
+}
+
 test is_in_range {
   65_504.0       => true
   -65_504.0      => true
