@@ -13,6 +13,17 @@ pub const f16_steps = 1 << 10
 pub const f64_infinity = 0x7ff0_0000_0000_0000
 pub const f16_infinity = 0x7c00
 
+// The number 1 is 2^1074 units.
+pub const unit_bits = 1074
+
+pub spec fn one() -> Int {
+  opaque
+
+  claim result > 0
+
+  power(2, unit_bits)
+}
+
 // The least F16 above zero is 2^-24, which is 2^1050 units.
 pub const f16_scale = 1050
 
@@ -45,7 +56,8 @@ pub spec fn is_finite_f16(x: F16) -> Bool { x.bits() % (1 << 15) < f16_infinity 
 // A finite float taken apart. Its size is mantissa * 2^exponent units.
 pub data Parts { is_negative: Bool, mantissa: Mantissa, exponent: Exponent }
 pub type Mantissa = Int where 0 <= it < 1 << 53
-pub type Exponent = Int where 0 <= it <= 2046
+pub type Exponent = Int where 0 <= it <= max_exponent
+pub const max_exponent = 2046
 
 pub spec fn Parts.size(self) -> Int { @mantissa * power(2, @exponent) }
 
