@@ -1,7 +1,7 @@
 // Measures how far a stored matrix's properties are from the true ones.
 import half { F16 }
-import ./exact { Exact, product }
-import ./floats { Parts }
+import ./exact { Exact, product, ratio_is_within }
+import ./floats { Parts, f16_value, f64_value, one }
 import ./optics { Matrix }
 
 // Absolute errors, or the bounds on them. The back focus is in the unit of length of the matrices.
@@ -11,31 +11,79 @@ pub fn Errors.are_within(self, bounds: Errors) -> Bool {
   @determinant <= bounds.determinant and @back_focus <= bounds.back_focus
 }
 
-// Each error is worked out exactly, and then rounded up. So comparing it with a bound gives the
-// exact answer, however close the two are.
-pub fn measure(truth: Matrix<F64>, stored: Matrix<F16>) -> Errors {
-  (wanted, rounded) = (truth.map(floats.split_f64), stored.map(floats.split_f16))
-  Errors {
-    determinant: determinant_error(wanted, rounded),
-    back_focus: back_focus_error(wanted, rounded),
+// Rule 2: the two values of ad - bc differ by no more than the bound.
+pub spec fn determinant_is_within(truth: Matrix<F64>, stored: Matrix<F16>, bound: F64) -> Bool {
+  opaque
+  wanted = f64_value(truth.a) * f64_value(truth.d) - f64_value(truth.b) * f64_value(truth.c)
+  got = f16_value(stored.a) * f16_value(stored.d) - f16_value(stored.b) * f16_value(stored.c)
+  ratio_is_within(got - wanted, one() * one(), bound)
+}
+
+// Rule 3: the two values of -a/c differ by no more than the bound.
+pub spec fn back_focus_is_within(truth: Matrix<F64>, stored: Matrix<F16>, bound: F64) -> Bool {
+  opaque
+  (a, c) = (f64_value(truth.a), f64_value(truth.c))
+  (stored_a, stored_c) = (f16_value(stored.a), f16_value(stored.c))
+  if c == 0 and stored_c == 0 { return bound >= 0.0 }
+  if c == 0 or stored_c == 0 { return bound == F64.infinity() }
+  ratio_is_within(a * stored_c - stored_a * c, c * stored_c, bound)
+}
+
+pub spec fn meets(truth: Matrix<F64>, stored: Matrix<F16>, bounds: Errors) -> Bool {
+  determinant_is_within(truth, stored, bounds.determinant)
+    and back_focus_is_within(truth, stored, bounds.back_focus)
+}
+
+// Whether each error is the least bound that the stored matrix meets.
+pub spec fn are_errors_of(errors: Errors, truth: Matrix<F64>, stored: Matrix<F16>) -> Bool {
+  errors.determinant >= 0.0 and errors.back_focus >= 0.0 and every bound: F64 {
+    (errors.determinant <= bound) == determinant_is_within(truth, stored, bound)
+      and (errors.back_focus <= bound) == back_focus_is_within(truth, stored, bound)
   }
 }
 
-fn determinant_error(truth: Matrix<Parts>, rounded: Matrix<Parts>) -> F64 {
-  one = floats.split_f64(1.0)
-  exact.ratio_rounded_up(determinant(rounded).minus(determinant(truth)), product(one, one))
+// Each error is worked out exactly, and then rounded up. So comparing it with a bound gives the
+// exact answer, however close the two are.
+pub fn measure(truth: Matrix<F64>, stored: Matrix<F16>) -> Errors {
+  claim are_errors_of(result, truth, stored)
+
+  Errors {
+    determinant: determinant_error(truth, stored),
+    back_focus: back_focus_error(truth, stored),
+  }
+}
+
+fn determinant_error(truth: Matrix<F64>, stored: Matrix<F16>) -> F64 {
+  claim result >= 0.0
+  claim every bound: F64 {
+    (result <= bound) == determinant_is_within(truth, stored, bound)
+  }
+
+  wanted = determinant(truth.map(floats.split_f64))
+  got = determinant(stored.map(floats.split_f16))
+  exact.ratio_rounded_up(got.minus(wanted), product(floats.one_in_parts(), floats.one_in_parts()))
 }
 
 fn determinant(lens: Matrix<Parts>) -> Exact {
+  claim result.value() == lens.a.value() * lens.d.value() - lens.b.value() * lens.c.value()
+
   product(lens.a, lens.d).minus(product(lens.b, lens.c))
 }
 
-fn back_focus_error(truth: Matrix<Parts>, rounded: Matrix<Parts>) -> F64 {
+fn back_focus_error(truth: Matrix<F64>, stored: Matrix<F16>) -> F64 {
+  claim result >= 0.0
+  claim every bound: F64 {
+    (result <= bound) == back_focus_is_within(truth, stored, bound)
+  }
+
+  (a, c) = (floats.split_f64(truth.a), floats.split_f64(truth.c))
+  (stored_a, stored_c) = (floats.split_f16(stored.a), floats.split_f16(stored.c))
+
   // A lens whose c is zero has no focus, and only another such lens is near it.
-  if truth.c.mantissa == 0 and rounded.c.mantissa == 0 { return 0.0 }
-  if truth.c.mantissa == 0 or rounded.c.mantissa == 0 { return F64.infinity() }
+  if c.is_zero() and stored_c.is_zero() { return 0.0 }
+  if c.is_zero() or stored_c.is_zero() { return F64.infinity() }
 
   // The difference between the two values of -a/c, over a common denominator.
-  difference = product(truth.a, rounded.c).minus(product(rounded.a, truth.c))
-  exact.ratio_rounded_up(difference, product(truth.c, rounded.c))
+  difference = product(a, stored_c).minus(product(stored_a, c))
+  exact.ratio_rounded_up(difference, product(c, stored_c))
 }

@@ -12,7 +12,10 @@ type Exponent = Int where 0 <= it <= 2 * floats.max_exponent
 
 const max_shift = 2 * floats.max_exponent + floats.unit_bits
 
-pub spec fn Exact.value(self) -> Int { @mantissa.value() * power(2, @exponent) }
+pub spec fn Exact.value(self) -> Int {
+  opaque
+  @mantissa.value() * power(2, @exponent)
+}
 
 pub fn product(x: Parts, y: Parts) -> Exact {
   claim result.value() == x.value() * y.value()
@@ -43,15 +46,14 @@ fn Exact.in_units(self, exponent: Exponent) -> Integer {
 
 // Whether |dividend / divisor| is at most the bound. It's multiplied out, so that nothing rounds.
 pub spec fn ratio_is_within(dividend: Int, divisor: Int, bound: F64) -> Bool {
+  opaque
+  if not bound.is_finite() { return bound > 0.0 }
   max(dividend, -dividend) * one() <= f64_value(bound) * max(divisor, -divisor)
 }
 
 // Whether x is the least F64 that's no less than |dividend / divisor|, which may be infinity.
 pub spec fn is_ratio_rounded_up(x: F64, dividend: Int, divisor: Int) -> Bool {
-  opaque
-  x >= 0.0 and every bound: F64 {
-    if bound.is_finite() { (x <= bound) == ratio_is_within(dividend, divisor, bound) }
-  }
+  x >= 0.0 and every bound: F64 { (x <= bound) == ratio_is_within(dividend, divisor, bound) }
 }
 
 pub fn ratio_rounded_up(dividend: Exact, divisor: Exact) -> F64 {

@@ -62,7 +62,20 @@ pub const max_exponent = 2046
 pub spec fn Parts.size(self) -> Int { @mantissa * power(2, @exponent) }
 
 pub spec fn Parts.value(self) -> Int {
+  opaque
   if @is_negative { -@size() } else { @size() }
+}
+
+pub fn Parts.is_zero(self) -> Bool {
+  claim result == (@value() == 0)
+
+  @mantissa == 0
+}
+
+pub fn one_in_parts() -> Parts {
+  claim result.value() == one()
+
+  Parts { is_negative: false, mantissa: 1, exponent: unit_bits }
 }
 
 pub fn split_f64(x: F64) -> Parts {
@@ -88,6 +101,19 @@ pub fn split_f16(x: F16) -> Parts {
   proof magnitude_of_parts(mantissa, exponent, f16_steps)
   proof big.exponents_add(2, exponent, f16_scale)
   Parts { is_negative: x.bits() >= 1 << 15, mantissa, exponent: exponent + f16_scale }
+}
+
+// The code shares its constants with the claims, so this checks that they agree on what 1 is.
+pub proof fn both_formats_have_one() {
+  claim f64_value(1.0) == one() and f16_value(F16.from_bits(0x3c00)) == one()
+
+  magnitude_of_parts(f64_steps, 1022, f64_steps)
+  magnitude_of_parts(f16_steps, 14, f16_steps)
+  big.power_of_two_is_shift(52)
+  big.power_of_two_is_shift(10)
+  big.exponents_add(2, 52, 1022)
+  big.exponents_add(2, 10, 14)
+  big.exponents_add(2, 24, 1050)
 }
 
 // A mantissa that has its leading bit carries into the exponent's bits.

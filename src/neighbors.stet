@@ -24,12 +24,17 @@ pub spec fn is_next_to(entry: F16, x: F64) -> Bool {
   }
 }
 
+// Whether both are next to x, with one on each side of it.
+pub spec fn Neighbors.are_around(self, x: F64) -> Bool {
+  (nearest, other) = (f16_value(@nearest), f16_value(@other))
+  is_next_to(@nearest, x)
+    and is_next_to(@other, x)
+    and min(nearest, other) <= f64_value(x) <= max(nearest, other)
+}
+
 pub fn around(x: F64) -> Neighbors {
   require is_in_range(x)
-
-  claim is_next_to(result.nearest, x) and is_next_to(result.other, x)
-  claim f16_value(result.nearest) <= f64_value(x) <= f16_value(result.other)
-    or f16_value(result.other) <= f64_value(x) <= f16_value(result.nearest)
+  claim result.are_around(x)
 
   parts = floats.split_f64(x)
   (below, above) = bracket(parts)

@@ -2,8 +2,11 @@
 //
 // The sensitivities rank the 16 ways to round, and exact measurement decides whether one is good
 // enough. So a poor ranking can cost some accuracy, but can't break a bound or fail a position.
+part proofs/rounding
+
 import half { F16 }
 import ./accuracy { Errors }
+import ./floats { f16_value }
 import ./neighbors { Neighbors }
 import ./optics { Matrix, Sensitivity }
 
@@ -17,44 +20,31 @@ pub type Outcome =
 // A number with a bit for each entry, which is set if that entry goes to its further neighbor.
 type Way = Int where 0 <= it < 16
 
-pub fn choose(truth: Matrix<F64>, bounds: Errors) -> Outcome {
-  claim (result is :out_of_range) == not is_in_range(truth)
-
-  // What's stored is a rounding of the truth that meets both bounds, with its own errors.
-  claim if result is :stored(rounding) {
-    is_rounding_of(rounding.matrix, truth)
-      and identical(rounding.errors, accuracy.measure(truth, rounding.matrix))
-      and rounding.errors.determinant <= bounds.determinant
-      and rounding.errors.back_focus <= bounds.back_focus
-  }
-
-  // A position that could have been stored is never refused.
-  claim if result is :missed(_) {
-    every matrix: Matrix<F16> {
-      if is_rounding_of(matrix, truth) { misses(accuracy.measure(truth, matrix), bounds) }
+// Rules 1 to 4, for one position.
+pub spec fn is_right(outcome: Outcome, truth: Matrix<F64>, bounds: Errors) -> Bool {
+  match outcome {
+    :stored(rounding) => is_rounding_of(rounding.matrix, truth)
+      and accuracy.meets(truth, rounding.matrix, bounds)
+      and accuracy.are_errors_of(rounding.errors, truth, rounding.matrix)
+    :missed(errors) => cannot_be_stored(truth, bounds) and any best_try: Matrix<F16> {
+      is_rounding_of(best_try, truth) and accuracy.are_errors_of(errors, truth, best_try)
     }
+    :out_of_range => not is_in_range(truth)
   }
+}
 
-  if not truth.entries().all(neighbors.is_in_range) { return :out_of_range }
+pub spec fn is_rounding_of(matrix: Matrix<F16>, truth: Matrix<F64>) -> Bool {
+  is_in_range(truth)
+    and neighbors.is_next_to(matrix.a, truth.a)
+    and neighbors.is_next_to(matrix.b, truth.b)
+    and neighbors.is_next_to(matrix.c, truth.c)
+    and neighbors.is_next_to(matrix.d, truth.d)
+}
 
-  choices = truth.map(neighbors.around)
-  ways = ranked_ways(truth, choices, bounds)
-  for way in ways {
-    matrix = rounded(choices, way)
-    errors = accuracy.measure(truth, matrix)
-    if errors.are_within(bounds) { return :stored(Rounding { matrix, errors }) }
+pub spec fn cannot_be_stored(truth: Matrix<F64>, bounds: Errors) -> Bool {
+  every matrix: Matrix<F16> {
+    not (is_rounding_of(matrix, truth) and accuracy.meets(truth, matrix, bounds))
   }
-
-  // Every way has been tried, and every rounding is one of the ways.
-  prove every way: Way {
-    misses(accuracy.measure(truth, rounded(choices, way)), bounds)
-  }
-
-  prove every matrix: Matrix<F16> {
-    if is_rounding_of(matrix, truth) { matrix == rounded(choices, way_to(matrix, choices)) }
-  }
-
-  :missed(accuracy.measure(truth, rounded(choices, ways[0])))
 }
 
 spec fn is_in_range(truth: Matrix<F64>) -> Bool {
@@ -64,28 +54,29 @@ spec fn is_in_range(truth: Matrix<F64>) -> Bool {
     and truth.d.abs() <= 65_504.0
 }
 
-spec fn is_rounding_of(matrix: Matrix<F16>, truth: Matrix<F64>) -> Bool {
-  is_neighbor(matrix.a, truth.a)
-    and is_neighbor(matrix.b, truth.b)
-    and is_neighbor(matrix.c, truth.c)
-    and is_neighbor(matrix.d, truth.d)
-}
+pub fn choose(truth: Matrix<F64>, bounds: Errors) -> Outcome {
+  claim is_right(result, truth, bounds)
+  claim (result is :out_of_range) == not is_in_range(truth)
 
-spec fn is_neighbor(entry: F16, x: F64) -> Bool {
-  neighbors.is_in_range(x)
-    and (entry == neighbors.around(x).nearest or entry == neighbors.around(x).other)
-}
+  if not truth.entries().all(neighbors.is_in_range) { return :out_of_range }
 
-spec fn misses(errors: Errors, bounds: Errors) -> Bool {
-  not (errors.determinant <= bounds.determinant and errors.back_focus <= bounds.back_focus)
-}
+  choices = truth.map(neighbors.around)
+  prove are_around(choices, truth)
+  ways = ranked_ways(truth, choices, bounds)
+  for at, way in ways {
+    invariant every tried in ways[..at] {
+      not accuracy.meets(truth, rounded(choices, tried), bounds)
+    }
 
-// The inverse of `rounded`.
-spec fn way_to(matrix: Matrix<F16>, choices: Matrix<Neighbors>) -> Int {
-  Int(matrix.a != choices.a.nearest)
-    + 2 * Int(matrix.b != choices.b.nearest)
-    + 4 * Int(matrix.c != choices.c.nearest)
-    + 8 * Int(matrix.d != choices.d.nearest)
+    matrix = rounded(choices, way)
+    errors = accuracy.measure(truth, matrix)
+    if errors.are_within(bounds) { return :stored(Rounding { matrix, errors }) }
+  }
+
+  proof no_other_rounding(truth, choices, bounds)
+  best_try = rounded(choices, ways[0])
+  prove is_rounding_of(best_try, truth)
+  :missed(accuracy.measure(truth, best_try))
 }
 
 fn rounded(choices: Matrix<Neighbors>, way: Way) -> Matrix<F16> {

@@ -52,10 +52,10 @@ proof fn least_float(x: F64, bits: Int, dividend: Int, divisor: Int) {
   require is_least(bits, max(dividend, -dividend) * one(), max(divisor, -divisor))
   claim is_ratio_rounded_up(x, dividend, divisor)
 
-  prove every bound: F64 {
-    if bound.is_finite() { (x <= bound) == ratio_is_within(dividend, divisor, bound) }
-  } by {
-    compares_as_ratio(x, bits, max(dividend, -dividend) * one(), max(divisor, -divisor), bound)
+  prove every bound: F64 { (x <= bound) == ratio_is_within(dividend, divisor, bound) } by {
+    if bound.is_finite() {
+      compares_as_ratio(x, bits, max(dividend, -dividend) * one(), max(divisor, -divisor), bound)
+    }
   }
 }
 

@@ -49,3 +49,9 @@ proof fn nothing_between(x: F64, below: Int, above: Int, inner: F16, outer: F16)
     floats.f16_order(above, other.bits() % 0x8000)
   }
 }
+
+// No third value is next to x.
+pub proof fn only_two(pair: Neighbors, x: F64, entry: F16) {
+  require pair.are_around(x), is_next_to(entry, x)
+  claim f16_value(entry) == f16_value(pair.nearest) or f16_value(entry) == f16_value(pair.other)
+}
