@@ -1,5 +1,5 @@
 // Tells the engineer which positions failed, and what the worst errors are.
-part proofs/report
+part report_rules, proofs/report
 
 import printf
 import ./accuracy { Errors }
@@ -8,43 +8,29 @@ import ./rounding { Outcome }
 
 data Measured { slot: Int, errors: Errors }
 
-// Rule 5: the report names this slot's position as failed.
-pub spec fn lists_failure(report: [u8], positions: [Position], slot: Int) -> Bool {
-  has_piece(report, failure_start(positions, slot))
-}
+// The largest error of one kind, as it's shown, with the slot that has it.
+data Figure { error: F64, slot: Int }
+data Worst { determinant: Figure, back_focus: Figure }
 
-spec fn failure_start(positions: [Position], slot: Int) -> [u8] {
-  "FAILED ".bytes + named(positions, slot) + ": ".bytes
-}
-
-spec fn named(positions: [Position], slot: Int) -> [u8] {
-  opaque
-  position = positions.get(slot) else return []
-  printf.replace_control_chars(position.name).bytes + " (slot {slot})".bytes
-}
-
-spec fn has_piece(text: [u8], piece: [u8]) -> Bool {
-  opaque
-  text.contains(piece)
-}
+const in_table_heading = "Worst errors in the table:\n"
+const with_failures_heading = "Worst errors, counting failures:\n"
 
 pub fn text(positions: [Position], outcomes: [Outcome], bounds: Errors) -> Text {
   require positions.size == outcomes.size
+  proved require every outcome in outcomes { has_real_errors(outcome) }
   claim every slot, outcome in outcomes {
     outcome is :stored(_) or lists_failure(result.bytes, positions, slot)
   }
+
+  claim gives_worst(result.bytes, positions, outcomes, bounds)
 
   stored_count = outcomes.count(outcome => outcome is :stored(_))
   total = outcomes.size.with_noun("position", "positions")
   summary = "Stored {stored_count.with_commas()} of {total}.\n"
   failures = failure_lines(positions, outcomes, bounds)
   worst = worst_errors(positions, outcomes, bounds)
-  prove every slot, outcome in outcomes {
-    outcome is :stored(_)
-      or lists_failure(summary.bytes + failures.bytes + worst.bytes, positions, slot)
-  } by {
-    stays_in_longer(summary.bytes, failures.bytes, worst.bytes, failure_start(positions, slot))
-  }
+  proof failures_stay(summary.bytes, failures.bytes, worst.bytes, positions)
+  proof worst_stays(summary.bytes + failures.bytes, worst.bytes, positions, outcomes, bounds)
 
   summary + failures + worst
 }
@@ -74,32 +60,50 @@ fn failure_lines(positions: [Position], outcomes: [Outcome], bounds: Errors) -> 
     spec rest = reason.bytes + "\n".bytes
     prove lines.bytes == before + failure_start(positions, slot) + rest
     proof is_in_middle(before, failure_start(positions, slot), rest)
-    prove every earlier in 0..slot {
-      if lists_failure(before, positions, earlier) {
-        lists_failure(lines.bytes, positions, earlier)
-      }
-    } by {
-      stays_in_longer(
-        [],
-        before,
-        failure_start(positions, slot) + rest,
-        failure_start(positions, earlier),
-      )
-    }
+    proof failures_stay([], before, failure_start(positions, slot) + rest, positions)
   }
 
   lines
 }
 
 fn missed_text(errors: Errors, bounds: Errors) -> Text {
-  determinant = shown(errors.determinant, bounds.determinant)
-  back_focus = shown(errors.back_focus, bounds.back_focus)
+  claim if is_real(errors) {
+    any figures: Errors {
+      result == best_try_text(figures)
+        and is_fair(figures.determinant, errors.determinant, bounds.determinant)
+        and is_fair(figures.back_focus, errors.back_focus, bounds.back_focus)
+    }
+  }
+
+  best_try_text(Errors {
+    determinant: shown(errors.determinant, bounds.determinant),
+    back_focus: shown(errors.back_focus, bounds.back_focus),
+  })
+}
+
+fn best_try_text(figures: Errors) -> Text {
+  Errors { determinant, back_focus } = figures
   "no rounding meets both bounds (best try: determinant {determinant}, back focus {back_focus})"
 }
 
 fn worst_errors(positions: [Position], outcomes: [Outcome], bounds: Errors) -> Text {
+  proved require every outcome in outcomes { has_real_errors(outcome) }
+  claim gives_worst(result.bytes, positions, outcomes, bounds)
+
   var stored = List<Measured>(), measured = List<Measured>()
   for slot, outcome in outcomes {
+    invariant every each in stored { is_real(each.errors) }
+    invariant every each in measured { is_real(each.errors) }
+    invariant measured.size >= stored.size
+    invariant every done in outcomes[..slot] {
+      match done {
+        :stored(rounding) =>
+          has_errors(stored, rounding.errors) and has_errors(measured, rounding.errors)
+        :missed(errors) => has_errors(measured, errors) and measured.size > stored.size
+        :out_of_range => true
+      }
+    }
+
     match outcome {
       :stored(rounding) => {
         stored.push(Measured { slot, errors: rounding.errors })
@@ -110,35 +114,54 @@ fn worst_errors(positions: [Position], outcomes: [Outcome], bounds: Errors) -> T
     }
   }
 
-  var report = ""
+  var in_table = "", with_failures = ""
   if not stored.is_empty() {
-    report.add("Worst errors in the table:\n{worst_text(positions, stored, bounds)}")
+    worst = worst_of(stored, bounds)
+    in_table = worst_text(in_table_heading, worst, positions, bounds)
+    prove covers_stored(worst, outcomes)
   }
 
   if measured.size > stored.size {
-    report.add("Worst errors, counting failures:\n{worst_text(positions, measured, bounds)}")
+    worst = worst_of(measured, bounds)
+    with_failures = worst_text(with_failures_heading, worst, positions, bounds)
+    prove covers_stored(worst, outcomes) and covers_missed(worst, outcomes)
   }
 
-  report
+  proof is_in_middle([], in_table.bytes, with_failures.bytes)
+  proof is_in_middle(in_table.bytes, with_failures.bytes, [])
+  in_table + with_failures
 }
 
-fn worst_text(positions: [Position], measured: [Measured], bounds: Errors) -> Text {
-  worst_line("determinant", positions, measured, bounds, errors => errors.determinant)
-    + worst_line("back focus ", positions, measured, bounds, errors => errors.back_focus)
+fn worst_of(measured: [Measured], bounds: Errors) -> Worst {
+  proved require every each in measured { is_real(each.errors) }
+  claim every each in measured { covers(result, each.errors) }
+
+  determinant = measured.max_by(each => each.errors.determinant) else panic("nothing was measured")
+  back_focus = measured.max_by(each => each.errors.back_focus) else panic("nothing was measured")
+  determinant_shown = shown(determinant.errors.determinant, bounds.determinant)
+  back_focus_shown = shown(back_focus.errors.back_focus, bounds.back_focus)
+  Worst {
+    determinant: Figure { error: determinant_shown, slot: determinant.slot },
+    back_focus: Figure { error: back_focus_shown, slot: back_focus.slot },
+  }
 }
 
-fn worst_line(
-  label: Str,
-  positions: [Position],
-  measured: [Measured],
-  bounds: Errors,
-  property: fn(Errors) -> F64,
-) -> Text {
-  worst = measured.max_by(each => property(each.errors)) else panic("nothing was measured")
-  bound = property(bounds)
-  error = shown(property(worst.errors), bound)
-  "  {label} {error} at {place(positions, worst.slot)}, bound {bound}\n"
+fn worst_text(heading: Str, worst: Worst, positions: [Position], bounds: Errors) -> Text {
+  claim result.bytes == section(heading.bytes, worst, positions, bounds)
+
+  heading
+    + worst_line("determinant", worst.determinant, positions, bounds.determinant)
+    + worst_line("back focus ", worst.back_focus, positions, bounds.back_focus)
 }
+
+fn worst_line(label: Str, figure: Figure, positions: [Position], bound: F64) -> Text {
+  claim result.bytes == figure_line(label.bytes, figure, positions, bound)
+
+  "  {label} {numeral(figure.error)} at {place(positions, figure.slot)}, bound {numeral(bound)}\n"
+}
+
+// A proof can't follow how a float is written, but knows that this gives one text for each.
+fn numeral(x: F64) -> Text { "{x}" }
 
 fn place(positions: [Position], slot: Int) -> Text {
   claim result.bytes == named(positions, slot)
@@ -148,7 +171,10 @@ fn place(positions: [Position], slot: Int) -> Text {
 
 // Shortens an error for printing, without understating it or moving it across its bound.
 fn shown(error: F64, bound: F64) -> F64 {
+  claim if error >= 0.0 { is_fair(result, error, bound) }
+
   short = up_to_three_digits(error)
+  if not (short >= error) { panic("an error was rounded down") }
   if error <= bound < short { bound } else { short }
 }
 

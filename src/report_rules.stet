@@ -1,0 +1,98 @@
+// What the report's claims say of its text.
+part of report
+
+// Rule 5: the report names this slot's position as failed.
+pub spec fn lists_failure(report: [u8], positions: [Position], slot: Int) -> Bool {
+  has_piece(report, failure_start(positions, slot))
+}
+
+// Rule 6: if anything is stored, the report gives worst errors that no stored position's exceed.
+// If any position missed its bounds, it gives worst errors that no position's exceed.
+pub spec fn gives_worst(
+  report: [u8],
+  positions: [Position],
+  outcomes: [Outcome],
+  bounds: Errors,
+) -> Bool {
+  every outcome in outcomes {
+    match outcome {
+      :stored(_) => any worst: Worst {
+        has_piece(report, section(in_table_heading, worst, positions, bounds))
+          and covers_stored(worst, outcomes)
+      }
+      :missed(_) => any worst: Worst {
+        has_piece(report, section(with_failures_heading, worst, positions, bounds))
+          and covers_stored(worst, outcomes)
+          and covers_missed(worst, outcomes)
+      }
+      :out_of_range => true
+    }
+  }
+}
+
+spec fn covers_stored(worst: Worst, outcomes: [Outcome]) -> Bool {
+  every outcome in outcomes {
+    if outcome is :stored(rounding) { covers(worst, rounding.errors) }
+  }
+}
+
+spec fn covers_missed(worst: Worst, outcomes: [Outcome]) -> Bool {
+  every outcome in outcomes {
+    if outcome is :missed(errors) { covers(worst, errors) }
+  }
+}
+
+spec fn covers(worst: Worst, errors: Errors) -> Bool {
+  errors.determinant <= worst.determinant.error and errors.back_focus <= worst.back_focus.error
+}
+
+// Whether a figure is no less than the error that it stands for, and on the same side of the bound.
+spec fn is_fair(figure: F64, error: F64, bound: F64) -> Bool {
+  figure >= error and (figure <= bound) == (error <= bound)
+}
+
+// So none is a NaN, which can't be compared.
+pub spec fn has_real_errors(outcome: Outcome) -> Bool {
+  match outcome {
+    :stored(rounding) => is_real(rounding.errors)
+    :missed(errors) => is_real(errors)
+    :out_of_range => true
+  }
+}
+
+spec fn is_real(errors: Errors) -> Bool { errors.determinant >= 0.0 and errors.back_focus >= 0.0 }
+
+spec fn section(heading: [u8], worst: Worst, positions: [Position], bounds: Errors) -> [u8] {
+  opaque
+  heading
+    + figure_line("determinant", worst.determinant, positions, bounds.determinant)
+    + figure_line("back focus ", worst.back_focus, positions, bounds.back_focus)
+}
+
+spec fn figure_line(label: [u8], figure: Figure, positions: [Position], bound: F64) -> [u8] {
+  opaque
+  "  ".bytes
+    + label
+    + " ".bytes
+    + numeral(figure.error).bytes
+    + " at ".bytes
+    + named(positions, figure.slot)
+    + ", bound ".bytes
+    + numeral(bound).bytes
+    + "\n".bytes
+}
+
+spec fn failure_start(positions: [Position], slot: Int) -> [u8] {
+  "FAILED ".bytes + named(positions, slot) + ": ".bytes
+}
+
+spec fn named(positions: [Position], slot: Int) -> [u8] {
+  opaque
+  position = positions.get(slot) else return []
+  printf.replace_control_chars(position.name).bytes + " (slot {slot})".bytes
+}
+
+spec fn has_piece(text: [u8], piece: [u8]) -> Bool {
+  opaque
+  text.contains(piece)
+}
