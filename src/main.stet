@@ -4,9 +4,7 @@ import io
 import system
 import ./accuracy { Errors }
 import ./calibration
-import ./packing
-import ./report
-import ./rounding
+import ./output
 
 type Bound = F64 where 0.0 <= it <= F64.max_value(), "has to be a finite number, 0 or more"
 
@@ -38,14 +36,14 @@ fn run(options: Options) -> Bool {
   }
 
   bounds = Errors { determinant: options.det_bound, back_focus: options.focus_bound }
-  outcomes = positions.map(position => rounding.choose(position.matrix, bounds))
+  prepared = output.prepare(positions, bounds)
 
-  io.save(out, packing.encode(outcomes)) catch e { fail Failure.write_failed("{e}") }
-  io.write_stdout(report.text(positions, outcomes, bounds)) catch e {
+  io.save(out, prepared.table) catch e { fail Failure.write_failed("{e}") }
+  io.write_stdout(prepared.report) catch e {
     fail Failure.write_failed("the table was written, but the report was lost: {e}")
   }
 
-  outcomes.all(outcome => outcome is :stored(_))
+  prepared.is_complete
 }
 
 fn report_error(exit_code: u8, message: Str) -> u8 {

@@ -1,13 +1,14 @@
 // The table that the controller reads. It has no header, and a slot of 8 bytes for each position:
 // a, b, c and d, each a little-endian IEEE 754 binary16.
+import half { F16 }
+import ./optics { Matrix }
 import ./rounding { Outcome }
 
 // A quiet NaN. It fills the slot of a failed position, so that later ones stay in their places.
 const failure_mark: u16 = 0x7e00
 
 pub fn encode(outcomes: [Outcome]) -> List<u8> {
-  claim result.size == 8 * outcomes.size
-  claim every i, outcome in outcomes { holds(result, 8 * i, outcome) }
+  claim is_table_of(result, outcomes)
 
   var bytes = List<u8>()
   for outcome in outcomes {
@@ -17,8 +18,12 @@ pub fn encode(outcomes: [Outcome]) -> List<u8> {
   bytes
 }
 
+pub spec fn is_table_of(bytes: [u8], outcomes: [Outcome]) -> Bool {
+  bytes.size == 8 * outcomes.size and every i, outcome in outcomes { holds(bytes, 8 * i, outcome) }
+}
+
 // Whether the slot that starts at this byte has the outcome's matrix, or four NaNs for a failure.
-spec fn holds(bytes: [u8], at: Int, outcome: Outcome) -> Bool {
+pub spec fn holds(bytes: [u8], at: Int, outcome: Outcome) -> Bool {
   if outcome is :stored(rounding) {
     word_at(bytes, at) == rounding.matrix.a.bits()
       and word_at(bytes, at + 2) == rounding.matrix.b.bits()
@@ -28,6 +33,24 @@ spec fn holds(bytes: [u8], at: Int, outcome: Outcome) -> Bool {
     every entry in 0..4 { word_at(bytes, at + 2 * entry) == 0x7e00 }
   }
 }
+
+// What the controller finds in a slot: the mark of a failure, or else a matrix.
+pub spec fn is_marked(bytes: [u8], index: Int) -> Bool {
+  opaque
+  every entry in 0..4 { word_at(bytes, 8 * index + 2 * entry) == 0x7e00 }
+}
+
+pub spec fn matrix_at(bytes: [u8], index: Int) -> Matrix<F16> {
+  opaque
+  Matrix {
+    a: entry_at(bytes, 8 * index),
+    b: entry_at(bytes, 8 * index + 2),
+    c: entry_at(bytes, 8 * index + 4),
+    d: entry_at(bytes, 8 * index + 6),
+  }
+}
+
+spec fn entry_at(bytes: [u8], at: Int) -> F16 { F16.from_bits(u16(word_at(bytes, at) else 0x7e00)) }
 
 spec fn word_at(bytes: [u8], at: Int) -> Int? {
   if 0 <= at and at + 1 < bytes.size { Int(bytes[at]) + 256 * Int(bytes[at + 1]) } else { none }

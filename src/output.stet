@@ -1,0 +1,78 @@
+// Works out all that a run gives the engineer: the table, the report and whether it's complete.
+import ./accuracy { Errors }
+import ./calibration { Position }
+import ./packing
+import ./report
+import ./rounding { Outcome }
+
+pub data Output { table: List<u8>, report: Text, is_complete: Bool }
+
+// Rules 1 to 5, as the controller sees them. Each position's slot has a rounding of its matrix that
+// meets both bounds, or is marked because there's none.
+pub spec fn is_right_table(table: [u8], positions: [Position], bounds: Errors) -> Bool {
+  table.size == 8 * positions.size and every slot, position in positions {
+    if packing.is_marked(table, slot) {
+      rounding.cannot_be_stored(position.matrix, bounds)
+    } else {
+      rounding.is_rounding_of(packing.matrix_at(table, slot), position.matrix)
+        and accuracy.meets(position.matrix, packing.matrix_at(table, slot), bounds)
+    }
+  }
+}
+
+// Rules 5 and 6. The report lists each marked slot, and its worst errors are this table's.
+pub spec fn is_right_report(
+  text: [u8],
+  table: [u8],
+  positions: [Position],
+  bounds: Errors,
+) -> Bool {
+  (every slot in 0..positions.size {
+    if packing.is_marked(table, slot) { report.lists_failure(text, positions, slot) }
+  })
+    and any outcomes: List<Outcome> {
+      are_right(outcomes, positions, bounds)
+        and packing.is_table_of(table, outcomes)
+        and report.gives_worst(text, positions, outcomes, bounds)
+    }
+}
+
+pub spec fn has_no_mark(table: [u8]) -> Bool {
+  every slot in 0..table.size / 8 { not packing.is_marked(table, slot) }
+}
+
+spec fn are_right(outcomes: [Outcome], positions: [Position], bounds: Errors) -> Bool {
+  outcomes.size == positions.size and every slot, outcome in outcomes {
+    rounding.is_right(outcome, positions[slot].matrix, bounds)
+  }
+}
+
+pub fn prepare(positions: [Position], bounds: Errors) -> Output {
+  claim is_right_table(result.table, positions, bounds)
+  claim is_right_report(result.report.bytes, result.table, positions, bounds)
+  claim result.is_complete == has_no_mark(result.table)
+
+  outcomes = positions.map(position => rounding.choose(position.matrix, bounds))
+  prove are_right(outcomes, positions, bounds)
+  table = packing.encode(outcomes)
+  prove every slot, outcome in outcomes {
+    packing.is_marked(table, slot) == (outcome is not :stored(_))
+      and if outcome is :stored(chosen) { packing.matrix_at(table, slot) == chosen.matrix }
+  } by {
+    reads_back(table, slot, outcome, positions[slot], bounds)
+  }
+
+  Output {
+    table,
+    report: report.text(positions, outcomes, bounds),
+    is_complete: outcomes.all(outcome => outcome is :stored(_)),
+  }
+}
+
+// A stored entry is finite, so it can't be taken for the mark.
+proof fn reads_back(table: [u8], slot: Int, outcome: Outcome, position: Position, bounds: Errors) {
+  require packing.holds(table, 8 * slot, outcome),
+    rounding.is_right(outcome, position.matrix, bounds)
+  claim packing.is_marked(table, slot) == (outcome is not :stored(_))
+  claim if outcome is :stored(chosen) { packing.matrix_at(table, slot) == chosen.matrix }
+}
