@@ -26,6 +26,43 @@ Options is cli.Cli {
 // The ways that a run can stop early. Each one holds the message for the user.
 type Failure = bad_input(Text) | write_failed(Text)
 
+// Rule 7. All that changes a file is one atomic save, of a path that was found not to be the input.
+claim never uses files except [files.read, io.save]
+
+claim before io.save(path, _, is_durable) {
+  is_durable and io.save never called and any cli.read<Options>(_, _, _, _, _) returned options {
+    path == options.out.path() and io.is_same_file(options.file.path(), path) returned false
+  }
+}
+
+// What's saved is the right table for the file and the bounds that were asked for.
+claim before io.save(_, table, _) {
+  any cli.read<Options>(_, _, _, _, _) returned options {
+    any io.read_text(file, _) returned text {
+      any calibration.parse(parsed) returned positions {
+        file == options.file.path()
+          and parsed == text
+          and output.is_right_table(table, positions, bounds_in(options))
+      }
+    }
+  }
+}
+
+// What's printed is the right report of the table that has been saved.
+claim before io.write_stdout(report) {
+  any cli.read<Options>(_, _, _, _, _) returned options {
+    any calibration.parse(_) returned positions {
+      any io.save(_, table, _) returned _ {
+        output.is_right_report(report, table, positions, bounds_in(options))
+      }
+    }
+  }
+}
+
+spec fn bounds_in(options: Options) -> Errors {
+  Errors { determinant: options.det_bound, back_focus: options.focus_bound }
+}
+
 // Returns whether every position was stored.
 fn run(options: Options) -> Bool {
   (file, out) = (options.file.path(), options.out.path())
@@ -51,6 +88,23 @@ fn report_error(exit_code: u8, message: Str) -> u8 {
 }
 
 fn main() -> u8 {
+  // 0 and 1 both mean that the table was saved and reported, and 1 that it has a failed position.
+  claim if result <= 1 and cli.read never failed {
+    io.write_stdout returned _
+      and any io.save(_, table, _) returned _ { (result == 0) == output.has_no_mark(table) }
+  }
+
+  // It only stops early for a cause, and bad input leaves the table alone.
+  claim if result == 2 { io.save never called }
+  claim if result == 2 and cli.read never failed {
+    io.read_text failed _ or calibration.parse failed _ or io.is_same_file returned true
+  }
+
+  claim if cli.read never failed {
+    (result > 2) == (io.is_same_file failed _ or io.save failed _ or io.write_stdout failed _)
+      and result <= 3
+  }
+
   options = cli.read<Options>("zoomtable") catch e { return cli.report(e) }
   is_complete = run(options) catch failure {
     return match failure {
