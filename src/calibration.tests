@@ -1,3 +1,5 @@
+import random
+
 const header = "position,a,b,c,d\n"
 
 test "columns are found by name, in a file as a spreadsheet would save it" {
@@ -31,4 +33,38 @@ test "a short row or a long one, as from decimal commas, is refused" {
 test "an entry has to be a finite number" {
   cell = each("", "x", "nan", "inf", "1e999", "1 2")
   expect parse("{header}24,1,0,{cell},1") fails Problem.not_a_number(2, "c")
+}
+
+test "a quote that's never closed doesn't swallow the rows after it" {
+  expect parse("position,a,b,c,d,note\n24,1,0,0,1,\"wide\n35,1,0,0,1,tele\n") fails _
+}
+
+// With so few names, they often repeat and are out of order.
+const names = ["35", "24", "", "# note", "wide, \"near\""]
+
+test "every row is read, in order, whatever the order of the columns" (seed: u32) {
+  var rng = random.new(seed), order = [0, 1, 2, 3, 4, 5]
+  rng.shuffle(edit order)
+
+  var rows = List<List<Text>>(), positions = List<Position>()
+  rows.push(["position", "a", "b", "c", "d", "note"])
+  for _ in 0..=rng.below(12) {
+    name = names[rng.below(names.size)]
+    matrix =
+      Matrix { a: 0, b: 1, c: 2, d: 3 }.map(_ => (rng.float() - 0.5).ldexp(rng.below(80) - 40))
+
+    // Some rows are there twice.
+    for _ in 0..=rng.below(2) {
+      positions.push(Position { name, matrix })
+      quoted = "\"{name.replace("\"", "\"\"")}\""
+      rows.push([quoted, "{matrix.a}", "{matrix.b}", "{matrix.c}", "{matrix.d}", "7"])
+    }
+  }
+
+  lines = rows.map(row => order.map(column => row[column]).join(","))
+  expect parse(lines.join(each("\n", "\r\n"))) == positions
+}
+
+test "a name loses the spaces around it" {
+  expect parse("{header} wide angle ,1,0,0,1")[0].name == "wide angle"
 }

@@ -11,6 +11,7 @@ import random
 import re
 import struct
 import subprocess
+import sys
 from fractions import Fraction
 
 POSITIVE = struct.unpack("<31744e", struct.pack("<31744H", *range(0x7C00)))
@@ -55,6 +56,26 @@ def run(lens, bounds):
         return done.returncode, done.stdout, file.read()
 
 
+def check_best_try(truth, bounds, line):
+    """Checks that a failure's line gives the errors of one of its roundings, a little rounded up."""
+    if not roundings(truth):
+        assert line == "an entry is outside -65504 to 65504", line
+        return None
+    shown = tuple(map(float, re.search(r"determinant (\S+), back focus (\S+)\)", line).groups()))
+    assert any(
+        all(is_shown_as(*each) for each in zip(errors(truth, stored), shown, bounds))
+        for stored in roundings(truth)
+    ), (truth, bounds, line)
+    return shown
+
+
+def is_shown_as(error, shown, bound):
+    if error > sys.float_info.max:
+        return shown == math.inf
+    is_near = shown <= math.nextafter(float(error) * 1.01, math.inf)
+    return error <= shown and is_near and (shown <= bound) == (error <= bound)
+
+
 def check(lens, bounds, every=1):
     """Checks one run, or just every so many of its positions. Returns how many failed."""
     code, report, table = run(lens, bounds)
@@ -64,11 +85,14 @@ def check(lens, bounds, every=1):
     assert report.startswith(f"Stored {len(lens) - len(failed):,} of {len(lens):,} ")
     assert code == (1 if failed else 0)
 
-    stored_errors = {}
+    reasons = dict(re.findall(r"^FAILED p\d+ \(slot (\d+)\): (.*)$", report, re.M))
+    stored_errors, best_tries = {}, []
     for i in range(0, len(lens), every):
         truth, slot = lens[i], table[8 * i : 8 * i + 8]
         if slot == FAILED_SLOT:
             assert not any(meets(errors(truth, m), bounds) for m in roundings(truth)), (truth, bounds)
+            if best_try := check_best_try(truth, bounds, reasons[str(i)]):
+                best_tries.append(best_try)
         else:
             stored = struct.unpack("<4e", slot)
             assert stored in roundings(truth), (truth, stored)
@@ -83,6 +107,15 @@ def check(lens, bounds, every=1):
             assert all(found[which] <= shown <= bounds[which] for found in stored_errors.values())
             there = errors(lens[i], struct.unpack_from("<4e", table, 8 * i))[which]
             assert shown <= math.nextafter(float(there) * 1.01, math.inf), report
+
+    # The worst with the failures counted is the worst of their best tries and of the table.
+    if every == 1:
+        _, heading, rest = report.partition("Worst errors, counting failures:\n")
+        assert bool(heading) == bool(best_tries), report
+        for which, line in enumerate(rest.splitlines()):
+            shown = float(re.search(r"(\S+) at p", line).group(1))
+            worst = max(found[which] for found in [*stored_errors.values(), *best_tries])
+            assert is_shown_as(worst, shown, bounds[which]), report
     return len(failed)
 
 

@@ -27,6 +27,13 @@ ln -s lens.csv link
 expect_exit 2 "$PROGRAM" lens.csv -o link --det-bound 0 --focus-bound 0
 expect_text lens.csv wide
 
+expect_exit 2 "$PROGRAM" link -o lens.csv --det-bound 0 --focus-bound 0
+expect_text lens.csv wide
+
+ln lens.csv hard_link
+expect_exit 2 "$PROGRAM" lens.csv -o hard_link --det-bound 0 --focus-bound 0
+expect_text hard_link wide
+
 expect_exit 3 "$PROGRAM" lens.csv -o missing/table --det-bound 0 --focus-bound 0
 expect_text err 'no such file or folder'
 
