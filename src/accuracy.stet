@@ -16,6 +16,8 @@ pub spec fn determinant_is_within(truth: Matrix<F64>, stored: Matrix<F16>, bound
   opaque
   wanted = f64_value(truth.a) * f64_value(truth.d) - f64_value(truth.b) * f64_value(truth.c)
   got = f16_value(stored.a) * f16_value(stored.d) - f16_value(stored.b) * f16_value(stored.c)
+
+  // Each product is in the square of the unit.
   ratio_is_within(got - wanted, one() * one(), bound)
 }
 

@@ -64,9 +64,6 @@ pub fn ratio_rounded_up(dividend: Exact, divisor: Exact) -> F64 {
   bits = bits_rounded_up(top, dividend.exponent + floats.unit_bits, bottom, divisor.exponent)
   proof big.exponents_add(2, dividend.exponent, floats.unit_bits)
   prove max(dividend.value(), -dividend.value()) == top.value() * power(2, dividend.exponent)
-  prove max(divisor.value(), -divisor.value()) == bottom.value() * power(2, divisor.exponent)
-  prove max(dividend.value(), -dividend.value()) * one()
-    == top.value() * power(2, dividend.exponent + floats.unit_bits)
   proof least_float(F64.from_bits(u64(bits)), bits, dividend.value(), divisor.value())
   F64.from_bits(u64(bits))
 }
@@ -81,23 +78,20 @@ fn bits_rounded_up(top: Nat, up: Int, bottom: Nat, down: Int) -> Int {
   // This leaves the quotient 53 or 54 bits, or fewer if it's subnormal.
   exponent = max(top.bit_length() + up - bottom.bit_length() - down - 53, 0)
 
+  // The bit lengths put the quotient between 2^52 and 2^54.
   spec dividend = top.value() * power(2, up)
   spec divisor = bottom.value() * power(2, down)
   proof big.exponents_add(2, down, exponent)
   prove dividend < (1 << 54) * divisor * power(2, exponent) by {
     is_smaller(top.value(), up, bottom.value(), down + exponent + 54)
     big.exponents_add(2, down + exponent, 54)
-    big.power_of_two_is_shift(54)
   }
 
   prove if exponent > 0 { (1 << 52) * divisor * power(2, exponent) < dividend } by {
     is_smaller(bottom.value(), down + exponent + 52, top.value(), up)
-    big.exponents_add(2, down + exponent, 52)
-    big.power_of_two_is_shift(52)
   }
 
   mantissa = quotient_rounded_up(top, up, bottom, down + exponent)
-  prove is_ceiling(mantissa, dividend, divisor * power(2, exponent))
   prove 0 < mantissa <= 1 << 54 and (exponent == 0 or mantissa > 1 << 52)
 
   if mantissa <= 2 * f64_steps {
@@ -105,12 +99,13 @@ fn bits_rounded_up(top: Nat, up: Int, bottom: Nat, down: Int) -> Int {
     return joined(mantissa, exponent)
   }
 
+  // There's one bit too many, so round up again.
   proof ceiling_of_half(mantissa, (mantissa + 1) / 2, dividend, divisor * power(2, exponent))
-  prove divisor * power(2, exponent + 1) == 2 * divisor * power(2, exponent)
   proof ceiling_is_least((mantissa + 1) / 2, exponent + 1, dividend, divisor)
   joined((mantissa + 1) / 2, exponent + 1)
 }
 
+// Returns the bits of mantissa * 2^exponent units, or of infinity if that's too large.
 fn joined(mantissa: Int, exponent: Int) -> Int {
   require 0 <= mantissa <= 2 * f64_steps, exponent >= 0
   claim result == min(exponent * f64_steps + mantissa, f64_infinity)

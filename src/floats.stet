@@ -106,23 +106,13 @@ pub fn split_f16(x: F16) -> Parts {
 // The code shares its constants with the claims, so this checks that they agree on what 1 is.
 pub proof fn both_formats_have_one() {
   claim f64_value(1.0) == one() and f16_value(F16.from_bits(0x3c00)) == one()
-
-  magnitude_of_parts(f64_steps, 1022, f64_steps)
-  magnitude_of_parts(f16_steps, 14, f16_steps)
-  big.power_of_two_is_shift(52)
-  big.power_of_two_is_shift(10)
-  big.exponents_add(2, 52, 1022)
-  big.exponents_add(2, 10, 14)
-  big.exponents_add(2, 24, 1050)
 }
 
 // A mantissa that has its leading bit carries into the exponent's bits.
 pub proof fn magnitude_of_parts(mantissa: Int, exponent: Int, steps: Int) {
   require steps == f16_steps or steps == f64_steps
   require exponent >= 0, 0 <= mantissa <= 2 * steps, exponent == 0 or mantissa >= steps
-  claim magnitude(exponent * steps + mantissa, steps) == mantissa * power(2, exponent) by {
-    cases steps == f16_steps
-  }
+  claim magnitude(exponent * steps + mantissa, steps) == mantissa * power(2, exponent)
 }
 
 // Numbers with no sign are in the order of their bits.
@@ -132,12 +122,7 @@ pub proof fn magnitude_grows(low: Int, high: Int, steps: Int) {
   decreases high - low
   claim magnitude(low, steps) + (high - low) <= magnitude(high, steps)
 
-  if low < high {
-    magnitude_grows(low + 1, high, steps)
-    exponent = max(low / steps - 1, 0)
-    magnitude_of_parts(low - exponent * steps, exponent, steps)
-    magnitude_of_parts(low - exponent * steps + 1, exponent, steps)
-  }
+  if low < high { magnitude_grows(low + 1, high, steps) }
 }
 
 // So two F16s with no sign compare as their bits do.

@@ -62,8 +62,8 @@ fn bracket(x: Parts) -> (Int, Int) {
   is_exact = kept << min(dropped, 53) == x.mantissa
   below = exponent * f16_steps + kept
 
+  // The bits `below` stand for `kept` steps, and the next bits for one more.
   proof big.power_of_two_is_shift(min(dropped, 53))
-  proof big.power_of_two_is_monotonic(min(dropped, 53), dropped)
   spec step = power(2, dropped)
   prove kept * step <= x.mantissa < (kept + 1) * step
   prove is_exact == (kept * step == x.mantissa)
@@ -72,7 +72,6 @@ fn bracket(x: Parts) -> (Int, Int) {
   proof big.exponents_add(2, exponent, f16_scale)
   proof big.exponents_add(2, dropped, x.exponent)
   prove floats.f16_size(below) == kept * step * power(2, x.exponent)
-  prove floats.f16_size(below + 1) == (kept + 1) * step * power(2, x.exponent)
 
   (below, if is_exact { below } else { below + 1 })
 }

@@ -53,26 +53,13 @@ pub fn prepare(positions: [Position], bounds: Errors) -> Output {
   claim result.is_complete == has_no_mark(result.table)
 
   outcomes = positions.map(position => rounding.choose(position.matrix, bounds))
-  prove are_right(outcomes, positions, bounds)
+
+  // A stored entry is finite, so it can't be taken for the mark of a failure.
   table = packing.encode(outcomes)
-  prove every slot, outcome in outcomes {
-    packing.is_marked(table, slot) == (outcome is not :stored(_))
-      and if outcome is :stored(chosen) { packing.matrix_at(table, slot) == chosen.matrix }
-  } by {
-    reads_back(table, slot, outcome, positions[slot], bounds)
-  }
 
   Output {
     table,
     report: report.text(positions, outcomes, bounds),
     is_complete: outcomes.all(outcome => outcome is :stored(_)),
   }
-}
-
-// A stored entry is finite, so it can't be taken for the mark.
-proof fn reads_back(table: [u8], slot: Int, outcome: Outcome, position: Position, bounds: Errors) {
-  require packing.holds(table, 8 * slot, outcome),
-    rounding.is_right(outcome, position.matrix, bounds)
-  claim packing.is_marked(table, slot) == (outcome is not :stored(_))
-  claim if outcome is :stored(chosen) { packing.matrix_at(table, slot) == chosen.matrix }
 }

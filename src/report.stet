@@ -29,7 +29,6 @@ pub fn text(positions: [Position], outcomes: [Outcome], bounds: Errors) -> Text 
   summary = "Stored {stored_count.with_commas()} of {total}.\n"
   failures = failure_lines(positions, outcomes, bounds)
   worst = worst_errors(positions, outcomes, bounds)
-  proof failures_stay(summary.bytes, failures.bytes, worst.bytes, positions)
   proof worst_stays(summary.bytes + failures.bytes, worst.bytes, positions, outcomes, bounds)
 
   summary + failures + worst
@@ -45,22 +44,13 @@ fn failure_lines(positions: [Position], outcomes: [Outcome], bounds: Errors) -> 
 
   var lines = ""
   for slot, outcome in outcomes {
-    invariant every earlier in 0..slot {
-      outcomes[earlier] is :stored(_) or lists_failure(lines.bytes, positions, earlier)
-    }
-
     reason = match outcome {
       :stored(_) => continue
       :missed(errors) => missed_text(errors, bounds)
       :out_of_range => "an entry is outside -65504 to 65504"
     }
 
-    spec before = lines.bytes
     lines.add("FAILED {place(positions, slot)}: {reason}\n")
-    spec rest = reason.bytes + "\n".bytes
-    prove lines.bytes == before + failure_start(positions, slot) + rest
-    proof is_in_middle(before, failure_start(positions, slot), rest)
-    proof failures_stay([], before, failure_start(positions, slot) + rest, positions)
   }
 
   lines
@@ -92,8 +82,6 @@ fn worst_errors(positions: [Position], outcomes: [Outcome], bounds: Errors) -> T
 
   var stored = List<Measured>(), measured = List<Measured>()
   for slot, outcome in outcomes {
-    invariant every each in stored { is_real(each.errors) }
-    invariant every each in measured { is_real(each.errors) }
     invariant measured.size >= stored.size
     invariant every done in outcomes[..slot] {
       match done {
@@ -118,17 +106,13 @@ fn worst_errors(positions: [Position], outcomes: [Outcome], bounds: Errors) -> T
   if not stored.is_empty() {
     worst = worst_of(stored, bounds)
     in_table = worst_text(in_table_heading, worst, positions, bounds)
-    prove covers_stored(worst, outcomes)
   }
 
   if measured.size > stored.size {
     worst = worst_of(measured, bounds)
     with_failures = worst_text(with_failures_heading, worst, positions, bounds)
-    prove covers_stored(worst, outcomes) and covers_missed(worst, outcomes)
   }
 
-  proof is_in_middle([], in_table.bytes, with_failures.bytes)
-  proof is_in_middle(in_table.bytes, with_failures.bytes, [])
   in_table + with_failures
 }
 

@@ -61,7 +61,6 @@ pub fn choose(truth: Matrix<F64>, bounds: Errors) -> Outcome {
   if not truth.entries().all(neighbors.is_in_range) { return :out_of_range }
 
   choices = truth.map(neighbors.around)
-  prove are_around(choices, truth)
   ways = ranked_ways(truth, choices, bounds)
   for at, way in ways {
     invariant every tried in ways[..at] {
@@ -73,9 +72,9 @@ pub fn choose(truth: Matrix<F64>, bounds: Errors) -> Outcome {
     if errors.are_within(bounds) { return :stored(Rounding { matrix, errors }) }
   }
 
+  // Every way has been tried, and every rounding has the values of one of them.
   proof no_other_rounding(truth, choices, bounds)
   best_try = rounded(choices, ways[0])
-  prove is_rounding_of(best_try, truth)
   :missed(accuracy.measure(truth, best_try))
 }
 

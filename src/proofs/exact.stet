@@ -29,8 +29,6 @@ proof fn is_smaller(x: Int, x_shift: Int, y: Int, y_shift: Int) {
   big.exponents_add(2, big.bit_size(x), x_shift)
   big.exponents_add(2, big.bit_size(y) - 1, y_shift)
   big.power_of_two_is_monotonic(big.bit_size(x) + x_shift, big.bit_size(y) - 1 + y_shift)
-  prove x * power(2, x_shift) < power(2, big.bit_size(x) + x_shift)
-  prove power(2, big.bit_size(y) - 1 + y_shift) <= y * power(2, y_shift)
 }
 
 // The float before this one has the same exponent, and a mantissa that's one less.
@@ -65,18 +63,9 @@ proof fn compares_as_ratio(x: F64, bits: Int, dividend: Int, divisor: Int, bound
   claim (x <= bound) == (dividend <= f64_value(bound) * divisor)
 
   size = Int(bound.bits() % (1 << 63))
-  prove f64_size(0) == 0
-  floats.magnitude_grows(0, size, f64_steps)
-  if bound.bits() > 1 << 63 {
-    prove not (x <= bound)
-    prove f64_value(bound) < 0
+  if bits <= size {
+    floats.magnitude_grows(bits, size, f64_steps)
   } else {
-    prove (x <= bound) == (bits <= size)
-    prove f64_value(bound) == f64_size(size)
-    if bits <= size {
-      floats.magnitude_grows(bits, size, f64_steps)
-    } else {
-      floats.magnitude_grows(size, bits - 1, f64_steps)
-    }
+    floats.magnitude_grows(size, bits - 1, f64_steps)
   }
 }

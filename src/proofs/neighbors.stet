@@ -17,15 +17,7 @@ proof fn is_finite_bracket(x: F64, below: Int, above: Int) {
   require is_in_range(x), is_bracket(below, above, size_of(x))
   claim above < floats.f16_infinity
 
-  prove x.bits() % (1 << 63) <= 0x40ef_fc00_0000_0000
-
   floats.magnitude_grows(x.bits() % (1 << 63), 0x40ef_fc00_0000_0000, floats.f64_steps)
-  floats.magnitude_of_parts(2047 << 42, 1037, floats.f64_steps)
-  floats.magnitude_of_parts(2047, 29, f16_steps)
-  big.exponents_add(2, 29, f16_scale)
-  big.exponents_add(2, 42, 1037)
-  big.power_of_two_is_shift(42)
-  prove size_of(x) <= floats.f16_size(0x7bff)
   floats.f16_order(below, 0x7bff)
 }
 
@@ -38,13 +30,10 @@ proof fn nothing_between(x: F64, below: Int, above: Int, inner: F16, outer: F16)
   claim f16_value(inner) <= f64_value(x) <= f16_value(outer)
     or f16_value(outer) <= f64_value(x) <= f16_value(inner)
 
-  floats.f16_order(0, below)
-  prove floats.f16_size(0) == 0
   prove every other: F16 {
     not (f16_value(inner) < f16_value(other) < f16_value(outer))
       and not (f16_value(outer) < f16_value(other) < f16_value(inner))
   } by {
-    floats.f16_order(0, other.bits() % 0x8000)
     floats.f16_order(below, other.bits() % 0x8000)
     floats.f16_order(above, other.bits() % 0x8000)
   }

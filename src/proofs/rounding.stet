@@ -7,7 +7,7 @@ spec fn are_around(choices: Matrix<Neighbors>, truth: Matrix<F64>) -> Bool {
     and choices.d.are_around(truth.d)
 }
 
-// Every rounding has the values of one of the ways. Its bits may differ, in the sign of a zero.
+// A rounding's bits may differ from those of its way, but only in the sign of a zero.
 proof fn no_other_rounding(truth: Matrix<F64>, choices: Matrix<Neighbors>, bounds: Errors) {
   require are_around(choices, truth)
   require every way: Way { not accuracy.meets(truth, rounded(choices, way), bounds) }
