@@ -61,6 +61,14 @@ test "an entry that affects nothing goes to its nearest neighbor" {
   expect stored_values(truth, limits(1.0, 1.0)) == matrix(1.0, 1.0 + gap, 0.0, 1.0)
 }
 
+test "so it does whichever ways the others go" {
+  // With c at 0, nothing depends on b. With a at 0, nothing depends on d.
+  (first, second) = (1.0 + F64(each(1..10)) * gap / 10.0, 1.0 + F64(each(1..10)) * gap / 10.0)
+  idle = 1.0 + 0.9 * gap
+  expect stored_values(matrix(first, idle, 0.0, second), limits(1.0, 1.0))?.b == 1.0 + gap
+  expect stored_values(matrix(0.0, first, second, idle), limits(1.0, 1.0))?.d == 1.0 + gap
+}
+
 test "a lens with no focus is rounded for its determinant" {
   truth = matrix(1.0 + 0.4 * gap, 5.0, 0.0, 1.0 + 0.45 * gap)
   expect stored_values(truth, limits(1.0, 0.0)) == matrix(1.0, 5.0, 0.0, 1.0 + gap)
