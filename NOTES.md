@@ -23,11 +23,12 @@
 7. A run that goes wrong never costs me my calibration file or leaves me half a table.
 
 ## Other rules
-- The true value of an entry or a bound is the 64-bit float nearest to what was written.
+- The true value of an entry or a bound is the 64-bit float nearest to what was written. A figure
+  in the report stands for its nearest 64-bit float too.
 - An entry that's a 16-bit value already is stored unchanged.
 - An entry beyond ±65,504 isn't between two 16-bit values, so its position fails whatever the
   bounds are. It has no errors to report.
-- An error may equal its bound, and a bound may be 0.
+- An error may equal its bound, and a bound may be 0, or -0, which is the same.
 - The determinant is compared with the input's own, which needn't be 1.
 - Only a C of exactly 0 means no focus. One such as 1e-17 is a very distant focus, which will fail.
 - Of the roundings that meet both bounds, it prefers the one whose larger error, as a share of its

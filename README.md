@@ -32,22 +32,47 @@ and 3 if the table or the report couldn't be written.
 
 A matrix can be rounded in 16 ways. They're ranked by the sensitivity of the two properties to each
 entry, and the first that meets both bounds in exact arithmetic is stored. 65,536 positions take
-about 0.2 s, or 1.3 s if they all fail.
+about 0.2 s, or 1 s if they all fail.
 
 ## What's proved
 
-- The matrix chosen for a position is made of the neighbors that were found for its entries, and
-  its measured errors are within both bounds. The bounds are checked for each position on every run.
-- A position fails only if an entry is beyond ±65,504, or the measured errors of every one of its
-  roundings miss a bound.
-- Encoding puts each position's chosen matrix in that position's slot, or NaNs if it failed.
+The proofs start from the positions and the bounds as they were read, and end at the bytes that
+are saved and printed. They use the exact values that IEEE 754 gives to a float's bits, so nothing
+in them rounds. They take the claims of Stet's libraries as given, and don't rule out a panic.
+
+**The table**
+- Each position has its own slot, which holds either a matrix or four NaNs.
+- Each stored entry is finite, and no other 16-bit value lies between it and the true one. An entry
+  that's a 16-bit value already keeps that value.
+- Each stored matrix's determinant and back-focus distance are within your bounds of the true ones.
+- A slot has NaNs only if an entry is beyond ±65,504, or no rounding meets both bounds.
+
+**The report**
+- It names every position whose slot has NaNs as failed.
+- If anything is stored, it gives worst errors that no stored position's exceed. If any position
+  missed its bounds, it gives worst errors that no best try's exceed either.
+- A failure's best try is one of its roundings. Its errors aren't made smaller by shortening them,
+  or moved across their bounds. That they're put on the right line is only tested.
+- The worst errors and the best tries rest on a check that's made on every call: that shortening
+  an error to three digits didn't round it down. If it did, the run would stop before it saved.
+
+**The command**
+- It changes no file except by one save, to the path that you named, once it has found that this
+  isn't the calibration file. It prints the report only after that save.
+- If the options are valid, an exit code of 0 or 1 means that the table was saved and the report
+  printed, and 1 that a slot has NaNs. 2 means that the file couldn't be read, was refused or was
+  also the output, and that nothing was saved. 3 means that the output couldn't be looked up or
+  saved, or the report couldn't be printed.
 
 ## What's only tested
 
-- Finding the two neighbors: at every finite 16-bit value, and the ends and middle of every gap.
-- Measuring the errors. test/exact_check.py checks the built program's tables and reports against
-  Python's exact fractions, on odd matrices and on bounds within a bit of what can be achieved.
-- The sensitivities and the ranking, reading the CSV, the report, the exit codes, and the command
-  that joins these parts.
-- That a crash or a power loss leaves the old table or the new one, and that the table never
-  replaces the input.
+- Reading the CSV and the options.
+- Which rounding is chosen when several meet the bounds, and which is a failure's best try: the
+  sensitivities, the ranking and its ties. They're compared with a plain model.
+- The rest of the report: its count, that no stored position is listed as failed, which position it
+  names as the worst, that its figures are close to the errors, and how numbers are written.
+- That a crash or a power loss leaves the old table or the new one, and that a link to the
+  calibration file is recognized.
+- That the proofs give bits the same values as the processor does. test/exact_check.py also checks
+  the built program's tables and reports against Python's exact fractions, on odd matrices and on
+  bounds within a bit of what can be achieved.
