@@ -34,6 +34,11 @@ ln lens.csv hard_link
 expect_exit 2 "$PROGRAM" lens.csv -o hard_link --det-bound 0 --focus-bound 0
 expect_text hard_link wide
 
+# The report goes to the file out, so the table can't.
+expect_exit 2 "$PROGRAM" lens.csv -o /dev/stdout --det-bound 0 --focus-bound 0
+expect_text err 'the table and the report would go to the same place'
+cmp /dev/null out
+
 expect_exit 3 "$PROGRAM" lens.csv -o missing/table --det-bound 0 --focus-bound 0
 expect_text err 'no such file or folder'
 
