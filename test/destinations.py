@@ -1,0 +1,80 @@
+#!/usr/bin/env python3
+"""Sends the built program's table and report to every pair of places, by each name for them.
+
+A run has to deliver both, each alone in its place, or else refuse and deliver nothing.
+"""
+import itertools
+import os
+import subprocess
+import tempfile
+
+LENS = "position,a,b,c,d\nwide,1,8,-0.03125,0.75\n"
+TABLE = bytes.fromhex("003c 0048 00a8 003a")
+REPORT = b"""Stored 1 of 1 position.
+Worst errors in the table:
+  determinant 0 at wide (slot 0), bound 0
+  back focus  0 at wide (slot 0), bound 0
+"""
+FILES = ["one", "two"]
+PIPES = ["first pipe", "second pipe"]
+
+
+def open_place(place):
+    """Returns a descriptor that writes to the place, and a function that opens it for reading."""
+    if place in PIPES:
+        reading, writing = os.pipe()
+        return writing, lambda: open(reading, "rb")
+    os.symlink(place, f"{place}.link")
+    return os.open(place, os.O_WRONLY | os.O_CREAT), lambda: open(place, "rb")
+
+
+def names(place, is_stdout):
+    yield "/dev/fd/{fd}"
+    if place in FILES:
+        yield from [place, f"./{place}", "{folder}/" + place, f"{place}.link"]
+    if is_stdout:
+        yield from ["/dev/stdout", "/dev/./stdout", "/dev/fd/1"]
+
+
+def run(out, stdout, fds=()):
+    with open("lens.csv", "w") as file:
+        file.write(LENS)
+    options = ["-o", out, "--det-bound", "0", "--focus-bound", "0"]
+    command = [os.environ["PROGRAM"], "lens.csv", *options]
+    return subprocess.run(command, stdout=stdout, stderr=subprocess.PIPE, pass_fds=fds, timeout=60)
+
+
+def check(table_to, report_to, name):
+    places = {place: open_place(place) for place in FILES + PIPES}
+    table_fd, report_fd = places[table_to][0], places[report_to][0]
+    done = run(name.format(fd=table_fd, folder=os.getcwd()), report_fd, [table_fd])
+
+    delivered = {}
+    for place, (fd, open_to_read) in places.items():
+        os.close(fd)
+        with open_to_read() as file:
+            if contents := file.read():
+                delivered[place] = contents
+
+    if table_to == report_to:
+        expected = 2, {}
+    elif table_to in PIPES:
+        expected = 3, {}  # A pipe can't be saved all at once.
+    else:
+        expected = 0, {table_to: TABLE, report_to: REPORT}
+    assert (done.returncode, delivered) == expected, (name, table_to, report_to, delivered, done)
+
+
+def main():
+    top = os.getcwd()
+    for table_to, report_to in itertools.product(FILES + PIPES, repeat=2):
+        for name in names(table_to, table_to == report_to):
+            os.chdir(tempfile.mkdtemp(dir=top))
+            check(table_to, report_to, name)
+
+    # Someone who only wants the report, or the exit code, can throw the rest away.
+    assert run("/dev/null", subprocess.PIPE).stdout == REPORT
+    assert run("/dev/null", subprocess.DEVNULL).returncode == 0
+
+
+main()
