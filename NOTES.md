@@ -21,6 +21,7 @@
    another position from its slot.
 6. The report never makes an error look smaller than it is.
 7. A run that goes wrong never costs me my calibration file or leaves me half a table.
+8. The report never ends up in my table, and the table never takes the report's place.
 
 ## Other rules
 - The true value of an entry or a bound is the 64-bit float nearest to what was written. A figure
@@ -40,3 +41,5 @@
 - Columns may come in any order and either case, and others are ignored. A position's name is only
   a label: rows aren't sorted, and names may repeat.
 - A malformed row, or a file with no positions, stops the run before the table is touched.
+- The table can't go to the standard output, by any name, since the report goes there. Both may go
+  to /dev/null.

@@ -58,11 +58,12 @@ in them rounds. They take the claims of Stet's libraries as given, and don't rul
 
 **The command**
 - It changes no file except by one save, to the path that you named, once it has found that this
-  isn't the calibration file. It prints the report only after that save.
+  isn't the calibration file, or the standard output (other than /dev/null). It prints the report
+  only after that save.
 - If the options are valid, an exit code of 0 or 1 means that the table was saved and the report
-  printed, and 1 that a slot has NaNs. 2 means that the file couldn't be read, was refused or was
-  also the output, and that nothing was saved. 3 means that the output couldn't be looked up or
-  saved, or the report couldn't be printed.
+  printed, and 1 that a slot has NaNs. 2 means that the file couldn't be read or was refused, or
+  that the table's path was one of those two, and that nothing was saved. 3 means that a path
+  couldn't be looked up, the table couldn't be saved or the report couldn't be printed.
 
 ## What's only tested
 
@@ -71,8 +72,9 @@ in them rounds. They take the claims of Stet's libraries as given, and don't rul
   sensitivities, the ranking and its ties. They're compared with a plain model.
 - The rest of the report: its count, that no stored position is listed as failed, which position it
   names as the worst, that its figures are close to the errors, and how numbers are written.
-- That a crash or a power loss leaves the old table or the new one, and that a link to the
-  calibration file is recognized.
+- That a crash or a power loss leaves the old table or the new one.
+- That the calibration file and the standard output are recognized by their other names, such as
+  links.
 - That the proofs give bits the same values as the processor does. test/exact_check.py also checks
   the built program's tables and reports against Python's exact fractions, on odd matrices and on
   bounds within a bit of what can be achieved.

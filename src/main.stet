@@ -35,6 +35,12 @@ claim before io.save(path, _, is_durable) {
   }
 }
 
+// Rule 8. The table isn't saved to where the report goes, unless both are being thrown away.
+claim before io.save(path, _, _) {
+  io.is_same_file(path, stdout_path()) returned false
+    or io.is_same_file(path, null_path()) returned true
+}
+
 // What's saved is the right table for the file and the bounds that were asked for.
 claim before io.save(_, table, _) {
   any cli.read<Options>(_, _, _, _, _) returned options {
@@ -67,10 +73,7 @@ spec fn bounds_in(options: Options) -> Errors {
 fn run(options: Options) -> Bool {
   (file, out) = (options.file.path(), options.out.path())
   positions = calibration.parse(io.read_text(file)) catch e { fail Failure.bad_input("{e}") }
-  is_input = io.is_same_file(file, out) catch e { fail Failure.write_failed("{e}") }
-  if is_input {
-    fail Failure.bad_input("the table would overwrite the calibration file")
-  }
+  check_destination(out, file) catch io.Error(e) { fail Failure.write_failed("{e}") }
 
   bounds = Errors { determinant: options.det_bound, back_focus: options.focus_bound }
   prepared = output.prepare(positions, bounds)
@@ -82,6 +85,21 @@ fn run(options: Options) -> Bool {
 
   prepared.is_complete
 }
+
+// Refuses a place for the table that the run needs for something else.
+fn check_destination(out: Path, file: Path) {
+  if io.is_same_file(file, out) {
+    fail Failure.bad_input("the table would overwrite the calibration file")
+  }
+
+  if io.is_same_file(out, stdout_path()) and not io.is_same_file(out, null_path()) {
+    fail Failure.bad_input("the table and the report would go to the same place")
+  }
+}
+
+// These are functions so that the claims can name them.
+fn stdout_path() -> Path { "/dev/stdout" }
+fn null_path() -> Path { "/dev/null" }
 
 fn report_error(exit_code: u8, message: Str) -> u8 {
   io.report(exit_code, "zoomtable: {system.unquoted_line(message)}")
@@ -97,7 +115,13 @@ fn main() -> u8 {
   // It only stops early for a cause, and bad input leaves the table alone.
   claim if result == 2 { io.save never called }
   claim if result == 2 and cli.read never failed {
-    io.read_text failed _ or calibration.parse failed _ or io.is_same_file returned true
+    io.read_text failed _
+      or calibration.parse failed _
+      or any cli.read<Options>(_, _, _, _, _) returned options {
+        io.is_same_file(options.file.path(), options.out.path()) returned true
+          or (io.is_same_file(options.out.path(), stdout_path()) returned true
+            and io.is_same_file(options.out.path(), null_path()) returned false)
+      }
   }
 
   claim if cli.read never failed {
