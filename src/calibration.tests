@@ -30,6 +30,11 @@ test "a short row or a long one, as from decimal commas, is refused" {
   expect parse("{header}24,1,0,0,1\n\n35,1,5,0,0,1") fails Problem.wrong_cell_count(4, 6, 5)
 }
 
+test "a file that's cut off before a row's last cell doesn't just lose that row" {
+  row = "35,1,0,-0.5,"
+  expect parse("{header}24,1,0,0,1\n{row.first_bytes(each(1..=row.size))}") fails _
+}
+
 test "an entry has to be a finite number" {
   cell = each("", "x", "nan", "inf", "1e999", "1 2")
   expect parse("{header}24,1,0,{cell},1") fails Problem.not_a_number(2, "c")

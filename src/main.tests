@@ -70,6 +70,23 @@ test "so is one that's too large, and its name can't disturb the report" with sc
   })
 }
 
+const sample: [u8] = embed "../examples/zoom.csv"
+
+test "the sample gives the report that README.md shows" with scenarios {
+  with_tool(() => {
+    write_file("lens.csv", sample)
+    stdout = """
+      Stored 7 of 7 positions.
+      Worst errors in the table:
+        determinant 0.00029 at 35mm (slot 2), bound 0.001
+        back focus  0.011 at 60mm (slot 5), bound 0.03
+
+      """
+    expect run_command("lens.csv -o table --det-bound 0.001 --focus-bound 0.03")
+      == CommandResult { stdout }
+  })
+}
+
 fn refused(message: Str) -> CommandResult {
   CommandResult { exit_code: 2, stderr: "zoomtable: {message}\n" }
 }

@@ -12,8 +12,10 @@ fn values_around(x: F64) -> (F64, F64) {
 test "every finite F16 is its own only neighbor" {
   for bits in 0..=0x7bff {
     for sign in [1.0, -1.0] {
+      // Comparing bits tells the two zeros apart.
       x = sign * defined_value(bits)
-      expect values_around(x) == (x, x)
+      (nearest, other) = values_around(x)
+      expect nearest.bits() == x.bits() and other.bits() == x.bits()
     }
   }
 }
