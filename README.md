@@ -51,10 +51,11 @@ in them rounds. They take the claims of Stet's libraries as given, and don't rul
 - It names every position whose slot has NaNs as failed.
 - If anything is stored, it gives worst errors that no stored position's exceed. If any position
   missed its bounds, it gives worst errors that no best try's exceed either.
-- A failure's best try is one of its roundings. Its errors aren't made smaller by shortening them,
-  or moved across their bounds. That they're put on the right line is only tested.
+- Each position that missed its bounds has a line with a best try. Its figures are no less than
+  the errors of one of that position's roundings, and are on the same sides of the bounds.
 - The worst errors and the best tries rest on a check that's made on every call: that shortening
   an error to three digits didn't round it down. If it did, the run would stop before it saved.
+  That a figure's digits stand for that figure is only tested.
 
 **The command**
 - It changes no file except by one save, to the path that you named, once it has found that this
@@ -71,7 +72,8 @@ in them rounds. They take the claims of Stet's libraries as given, and don't rul
 - Which rounding is chosen when several meet the bounds, and which is a failure's best try: the
   sensitivities, the ranking and its ties. They're compared with a plain model.
 - The rest of the report: its count, that no stored position is listed as failed, which position it
-  names as the worst, that its figures are close to the errors, and how numbers are written.
+  names as the worst, that its figures are close to the errors, how numbers are written, and the
+  reason that it gives for an entry beyond ±65,504.
 - That a crash or a power loss leaves the old table or the new one.
 - That the calibration file and the standard output are recognized by their other names, such as
   links.

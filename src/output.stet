@@ -20,7 +20,7 @@ pub spec fn is_right_table(table: [u8], positions: [Position], bounds: Errors) -
   }
 }
 
-// Rules 5 and 6. The report lists each marked slot, and its worst errors are this table's.
+// Rules 5 and 6. The report lists each marked slot, and the errors it gives are this table's.
 pub spec fn is_right_report(
   text: [u8],
   table: [u8],
@@ -33,6 +33,7 @@ pub spec fn is_right_report(
     and any outcomes: List<Outcome> {
       are_right(outcomes, positions, bounds)
         and packing.is_table_of(table, outcomes)
+        and report.gives_best_tries(text, positions, outcomes, bounds)
         and report.gives_worst(text, positions, outcomes, bounds)
     }
 }

@@ -22,6 +22,7 @@ pub fn text(positions: [Position], outcomes: [Outcome], bounds: Errors) -> Text 
     outcome is :stored(_) or lists_failure(result.bytes, positions, slot)
   }
 
+  claim gives_best_tries(result.bytes, positions, outcomes, bounds)
   claim gives_worst(result.bytes, positions, outcomes, bounds)
 
   stored_count = outcomes.count(outcome => outcome is :stored(_))
@@ -36,10 +37,12 @@ pub fn text(positions: [Position], outcomes: [Outcome], bounds: Errors) -> Text 
 
 fn failure_lines(positions: [Position], outcomes: [Outcome], bounds: Errors) -> Text {
   require positions.size == outcomes.size
+  proved require every outcome in outcomes { has_real_errors(outcome) }
   claim every slot, outcome in outcomes {
     outcome is :stored(_) or lists_failure(result.bytes, positions, slot)
   }
 
+  claim gives_best_tries(result.bytes, positions, outcomes, bounds)
   claim if outcomes.all(outcome => outcome is :stored(_)) { result == "" }
 
   var lines = ""
@@ -59,9 +62,7 @@ fn failure_lines(positions: [Position], outcomes: [Outcome], bounds: Errors) -> 
 fn missed_text(errors: Errors, bounds: Errors) -> Text {
   claim if is_real(errors) {
     any figures: Errors {
-      result == best_try_text(figures)
-        and is_fair(figures.determinant, errors.determinant, bounds.determinant)
-        and is_fair(figures.back_focus, errors.back_focus, bounds.back_focus)
+      result.bytes == best_try(figures) and are_fair(figures, errors, bounds)
     }
   }
 
@@ -72,7 +73,9 @@ fn missed_text(errors: Errors, bounds: Errors) -> Text {
 }
 
 fn best_try_text(figures: Errors) -> Text {
-  Errors { determinant, back_focus } = figures
+  claim result.bytes == best_try(figures)
+
+  (determinant, back_focus) = (numeral(figures.determinant), numeral(figures.back_focus))
   "no rounding meets both bounds (best try: determinant {determinant}, back focus {back_focus})"
 }
 

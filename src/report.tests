@@ -89,3 +89,9 @@ test "an error is never shown smaller, or on the wrong side of its bound" (bits:
   expect shown(error, bound) >= error
   expect (shown(error, bound) <= bound) == (error <= bound)
 }
+
+// The claims take it on trust that a figure's text stands for that figure.
+test "a figure is written so that it reads back as itself" (bits: u64) {
+  figure = F64.from_bits(bits).abs()
+  if figure.is_finite() { expect numeral(figure).to_float() == figure }
+}

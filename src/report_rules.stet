@@ -30,6 +30,23 @@ pub spec fn gives_worst(
   }
 }
 
+// Rule 6: each position that missed its bounds has a line with fair figures for its own errors.
+pub spec fn gives_best_tries(
+  report: [u8],
+  positions: [Position],
+  outcomes: [Outcome],
+  bounds: Errors,
+) -> Bool {
+  every slot, outcome in outcomes {
+    if outcome is :missed(errors) {
+      any figures: Errors {
+        has_piece(report, failure_start(positions, slot) + best_try(figures) + "\n".bytes)
+          and are_fair(figures, errors, bounds)
+      }
+    }
+  }
+}
+
 spec fn covers_stored(worst: Worst, outcomes: [Outcome]) -> Bool {
   every outcome in outcomes {
     if outcome is :stored(rounding) { covers(worst, rounding.errors) }
@@ -44,6 +61,11 @@ spec fn covers_missed(worst: Worst, outcomes: [Outcome]) -> Bool {
 
 spec fn covers(worst: Worst, errors: Errors) -> Bool {
   errors.determinant <= worst.determinant.error and errors.back_focus <= worst.back_focus.error
+}
+
+spec fn are_fair(figures: Errors, errors: Errors, bounds: Errors) -> Bool {
+  is_fair(figures.determinant, errors.determinant, bounds.determinant)
+    and is_fair(figures.back_focus, errors.back_focus, bounds.back_focus)
 }
 
 // Whether a figure is no less than the error that it stands for, and on the same side of the bound.
@@ -84,6 +106,15 @@ spec fn figure_line(label: [u8], figure: Figure, positions: [Position], bound: F
 
 spec fn failure_start(positions: [Position], slot: Int) -> [u8] {
   "FAILED ".bytes + named(positions, slot) + ": ".bytes
+}
+
+spec fn best_try(figures: Errors) -> [u8] {
+  opaque
+  "no rounding meets both bounds (best try: determinant ".bytes
+    + numeral(figures.determinant).bytes
+    + ", back focus ".bytes
+    + numeral(figures.back_focus).bytes
+    + ")".bytes
 }
 
 spec fn named(positions: [Position], slot: Int) -> [u8] {
