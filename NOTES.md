@@ -11,6 +11,20 @@
 - **What's the back-focus error where there's no focus (C = 0)?** C is stored as 0, so the stored
   lens has no focus either, and the error counts as 0.
   Rounding any other C to 0 is an infinite error.
+- **Should an entry just beyond ±65,504 be rounded to that?** It isn't between two 16-bit values, so
+  its position fails whatever the bounds are, and has no errors to report. So (1, 65505, 0, 1)
+  fails, though storing 65,504 would change neither property. It could be stored if its bounds hold.
+- **Is "full precision" 64 bits, or every digit that's written?** The true value of an entry or a
+  bound is the 64-bit float nearest to what was written, and a figure in the report stands for its
+  nearest one too. So (1.00005, 0, 0, 1) misses a determinant bound of 0.00005, by 1e-16, and a C of
+  1e-400 is 0. Using the digits as written would take exact decimal arithmetic.
+- **Should the file be held to more than CSV's rules?** It isn't, so two slips get through. A lone
+  ditto mark (") in two rows of a notes column quotes all between them, so a position is lost, and
+  later ones move up a slot. And a file that's cut off inside its last number gives a shorter
+  number. It could refuse a line break in a cell, and a last row with no line ending.
+- **Should a failure's "best try" be the rounding with the least real errors?** It's the best-ranked
+  one, and the ranking is poor for a very weak lens. (1, 0, 1e-9, 1) reports an infinite back-focus
+  error, though it can be stored with a bound of 1e9.
 
 ## Rules that must always hold
 1. Each stored entry is one of the two 16-bit values next to the true one.
@@ -24,18 +38,14 @@
 8. The report never ends up in my table, and the table never takes the report's place.
 
 ## Other rules
-- The true value of an entry or a bound is the 64-bit float nearest to what was written. A figure
-  in the report stands for its nearest 64-bit float too.
 - An entry that's a 16-bit value already is stored unchanged.
-- An entry beyond ±65,504 isn't between two 16-bit values, so its position fails whatever the
-  bounds are. It has no errors to report.
 - An error may equal its bound, and a bound may be 0, or -0, which is the same.
 - The determinant is compared with the input's own, which needn't be 1.
-- Only a C of exactly 0 means no focus. One such as 1e-17 is a very distant focus, which will fail.
+- Only a C of exactly 0 means no focus. One such as 1e-17 is a very distant focus, which will fail
+  unless A is about as small.
 - Of the roundings that meet both bounds, it prefers the one whose larger error, as a share of its
   bound, is predicted to be least. A tie goes by the other error, and then to the nearer neighbors.
-- A failure's "best try" is its best-ranked rounding. If its errors are finite, the position can
-  be stored with those as the bounds.
+- If a best try's errors are finite, the position can be stored with those as the bounds.
 - A reported error is rounded up to three digits, or to its bound if it meets that and the bound is
   nearer. If positions tie for the worst, the first is named.
 - Columns may come in any order and either case, and others are ignored. A position's name is only

@@ -74,7 +74,8 @@ in them rounds. They take the claims of Stet's libraries as given, and don't rul
 - The rest of the report: its count, that no stored position is listed as failed, which position it
   names as the worst, that its figures are close to the errors, how numbers are written, and the
   reason that it gives for an entry beyond ±65,504.
-- That a crash or a power loss leaves the old table or the new one.
+- That a crash or a power loss leaves the old table or the new one. That needs a regular file,
+  and for a power loss, a disk with a journal, which a FAT memory card doesn't have.
 - That the calibration file and the standard output are recognized by their other names, such as
   links.
 - That the proofs give bits the same values as the processor does. test/exact_check.py also checks
