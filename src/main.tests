@@ -101,6 +101,60 @@ test "bad input leaves the old table alone" with scenarios {
   })
 }
 
+// Two ditto marks are valid CSV, for a note that runs from one to the other.
+const ditto_marks = """
+  position,a,b,c,d,notes
+  24mm,1.5,20,-0.03125,0.25,measured
+  35mm,1.25,16,-0.03125,0.5,"
+  50mm,1,8,-0.03125,0.75,"
+  70mm,0.5,4,-0.03125,1.75,repeat
+
+  """
+
+test "ditto marks are refused, rather than swallowing a position" with scenarios {
+  with_tool(() => {
+    write_file("lens.csv", ditto_marks)
+    expect run_command(loose) == refused("line 3: a cell contains a line break")
+
+    write_file(
+      "lens.csv",
+      [
+        `position,a,b,c,d,"`,
+        `24mm,1.5,20,-0.03125,0.25,"`,
+        "35mm,1.25,16,-0.03125,0.5,measured\r\n",
+      ].join("\r\n"),
+    )
+
+    expect run_command(loose) == refused("line 1: a cell contains a line break")
+    expect read_file("table") == "old"
+  })
+}
+
+test "quoted cells on one line may have commas and doubled quotes" with scenarios {
+  with_tool(() => {
+    write_file(
+      "lens.csv",
+      [
+        "position,a,b,c,d,notes",
+        `"24mm, wide",1.5,20,-0.03125,0.25,measured`,
+        `35mm,1.25,16,-0.03125,0.5,""""`,
+        `50mm,1,8,-0.03125,0.75,""""`,
+        "70mm,0.5,4,-0.03125,1.75,repeat",
+      ].join("\n"),
+    )
+
+    stdout = """
+      Stored 4 of 4 positions.
+      Worst errors in the table:
+        determinant 0 at 24mm, wide (slot 0), bound 0.001
+        back focus  0 at 24mm, wide (slot 0), bound 0.03
+
+      """
+    expect run_command("lens.csv -o table --det-bound 0.001 --focus-bound 0.03")
+      == CommandResult { stdout }
+  })
+}
+
 test "both bounds are needed, and have to be finite and not negative" with scenarios {
   with_tool(() => {
     (given, other) = each(("--det-bound", "--focus-bound"), ("--focus-bound", "--det-bound"))
