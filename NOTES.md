@@ -36,6 +36,8 @@
 6. The report never makes an error look smaller than it is.
 7. A run that goes wrong never costs me my calibration file or leaves me half a table.
 8. The report never ends up in my table, and the table never takes the report's place.
+9. In a file that's accepted, every line after the header that isn't empty has its own slot, in
+   order.
 
 ## Other rules
 - An entry that's a 16-bit value already is stored unchanged.

@@ -70,6 +70,44 @@ test "every row is read, in order, whatever the order of the columns" (seed: u32
   expect parse(lines.join(each("\n", "\r\n"))) == positions
 }
 
+// What might be typed as a name or a note. The first kind is a whole cell, and the second isn't.
+const whole_cells = ["", "note", `""`, `""""`, `"wide, near"`, `"5"" ring"`]
+const stray_quotes = [`"`, `"`, `"""`, `"as above`, `5"`]
+
+// Rule 9. Each line has its own number as its entries, so a position shows which line it's from.
+test "every line that isn't empty has its own position, or the file is refused" (seed: u32) {
+  var rng = random.new(seed), order = [0, 1, 2, 3, 4, 5]
+  rng.shuffle(edit order)
+
+  // In the header, only the notes' heading is free.
+  var rows = List<List<Text>>(), expected = List<Matrix<F64>>()
+  rows.push(["position", "note", "a", "b", "c", "d"])
+  for n in 1..=1 + rng.below(5) {
+    (name, note) = (whole_cells[rng.below(6)], whole_cells[rng.below(6)])
+    rows.push([name, note, "{n}", "{n}", "{n}", "{n}"])
+    expected.push(Matrix { a: F64(n), b: F64(n), c: F64(n), d: F64(n) })
+  }
+
+  stray_count = each(0..=4)
+  for _ in 0..stray_count {
+    row = rng.below(rows.size)
+    rows[row][if row == 0 { 1 } else { rng.below(2) }] = stray_quotes[rng.below(5)]
+  }
+
+  var text = ""
+  for row in rows {
+    text.add(order.map(column => row[column]).join(","))
+    text.add(["\n", "\r\n", "\n\n", "\r\n\r\n"][rng.below(4)])
+  }
+
+  positions = parse(text) catch _ {
+    expect stray_count > 0
+    return
+  }
+
+  expect positions.map(position => position.matrix) == expected
+}
+
 test "a name loses the spaces around it" {
   expect parse("{header} wide angle ,1,0,0,1")[0].name == "wide angle"
 }
