@@ -18,10 +18,8 @@
   bound is the 64-bit float nearest to what was written, and a figure in the report stands for its
   nearest one too. So (1.00005, 0, 0, 1) misses a determinant bound of 0.00005, by 1e-16, and a C of
   1e-400 is 0. Using the digits as written would take exact decimal arithmetic.
-- **Should the file be held to more than CSV's rules?** It isn't, so two slips get through. A lone
-  ditto mark (") in two rows of a notes column quotes all between them, so a position is lost, and
-  later ones move up a slot. And a file that's cut off inside its last number gives a shorter
-  number. It could refuse a line break in a cell, and a last row with no line ending.
+- **Should a last row with no line ending be refused?** It isn't, so a file that's cut off inside
+  its last number gives a shorter number.
 - **Should a failure's "best try" be the rounding with the least real errors?** It's the best-ranked
   one, and the ranking is poor for a very weak lens. (1, 0, 1e-9, 1) reports an infinite back-focus
   error, though it can be stored with a bound of 1e9.
@@ -52,6 +50,8 @@
   nearer. If positions tie for the worst, the first is named.
 - Columns may come in any order and either case, and others are ignored. A position's name is only
   a label: rows aren't sorted, and names may repeat.
+- A cell with an LF or a CR is refused, with the line on which its row begins. A quote that's out of
+  place or never closed, or a lone CR outside quotes, is refused as bad CSV.
 - A malformed row, or a file with no positions, stops the run before the table is touched.
 - The table can't go to the standard output, by any name, since the report goes there. Both may go
   to /dev/null.

@@ -21,6 +21,8 @@ With `--focus-bound 0.01`, two positions fail, and each gets a line like this:
 **The input** is a CSV file with the columns `position`, `a`, `b`, `c` and `d`. A ray of height y
 and angle u leaves the lens at height ay + bu and angle cy + du. So the determinant is ad − bc, and
 the back-focus distance is −a/c, in the file's unit of length. Both bounds are absolute.
+A row is one line, so a cell that contains a line break is refused, in any column and in the header.
+For a ditto mark, write `""""`, as a spreadsheet does.
 
 **The table** has no header. Row n of the input, counting from 0, is in slot n, which is the 8 bytes
 at offset 8n: a, b, c and d, each a little-endian IEEE 754 binary16. A failed position's slot has
@@ -68,7 +70,8 @@ in them rounds. They take the claims of Stet's libraries as given, and don't rul
 
 ## What's only tested
 
-- Reading the CSV and the options.
+- Reading the options and the CSV, including that every line after the header that isn't empty
+  becomes a position, in order.
 - Which rounding is chosen when several meet the bounds, and which is a failure's best try: the
   sensitivities, the ranking and its ties. They're compared with a plain model.
 - The rest of the report: its count, that no stored position is listed as failed, which position it

@@ -44,6 +44,26 @@ test "a quote that's never closed doesn't swallow the rows after it" {
   expect parse("position,a,b,c,d,note\n24,1,0,0,1,\"wide\n35,1,0,0,1,tele\n") fails _
 }
 
+test "a line break is refused in any cell, with the line on which its row begins" {
+  var cells: List<List<Text>> = [
+    ["position", "a", "b", "c", "d", "note"],
+    ["35", "1", "0", "0", "1", "x"],
+  ]
+  (row, column, line_break) = (each(0..2), each(0..6), each("\n", "\r", "\r\n"))
+
+  // Trimming would hide one that's at either end.
+  cell = cells[row][column]
+  broken = each("{line_break}{cell}", "{cell}{line_break}", "{cell}{line_break}{cell}")
+  cells[row][column] = "\"{broken}\""
+
+  text = "\n{cells[0].join(",")}\n24,1,0,0,1,x\r\n\r\n{cells[1].join(",")}"
+  if row == 0 {
+    expect parse(text) fails Problem.line_break_in_cell(2)
+  } else {
+    expect parse(text) fails Problem.line_break_in_cell(5)
+  }
+}
+
 // With so few names, they often repeat and are out of order.
 const names = ["35", "24", "", "# note", "wide, \"near\""]
 

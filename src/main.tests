@@ -59,7 +59,7 @@ test "a position that misses its bounds is listed, and its slot is marked" with 
 
 test "so is one that's too large, and its name can't disturb the report" with scenarios {
   with_tool(() => {
-    write_file("lens.csv", "position,a,b,c,d\n\"far\nout\",1,70000,0,1\n")
+    write_file("lens.csv", "position,a,b,c,d\nfar\u{1b}out,1,70000,0,1\n")
     stdout = """
       Stored 0 of 1 position.
       FAILED far\u{fffd}out (slot 0): an entry is outside -65504 to 65504
