@@ -36,6 +36,8 @@
 8. The report never ends up in my table, and the table never takes the report's place.
 9. In a file that's accepted, every line after the header that isn't empty has its own slot, in
    order.
+10. No rounding of a failed position beats its best try on one error while being as good on the
+    other.
 
 ## Other rules
 - An entry that's a 16-bit value already is stored unchanged.

@@ -20,15 +20,17 @@ pub type Outcome =
 // A number with a bit for each entry, which is set if that entry goes to its further neighbor.
 type Way = Int where 0 <= it < 16
 
-// Rules 1 to 4, for one position.
+// Rules 1 to 4 and 10, for one position.
 pub spec fn is_right(outcome: Outcome, truth: Matrix<F64>, bounds: Errors) -> Bool {
   match outcome {
     :stored(rounding) => is_rounding_of(rounding.matrix, truth)
       and accuracy.meets(truth, rounding.matrix, bounds)
       and accuracy.are_errors_of(rounding.errors, truth, rounding.matrix)
-    :missed(errors) => cannot_be_stored(truth, bounds) and any best_try: Matrix<F16> {
-      is_rounding_of(best_try, truth) and accuracy.are_errors_of(errors, truth, best_try)
-    }
+    :missed(errors) => cannot_be_stored(truth, bounds)
+      and is_unbeaten(errors, truth)
+      and any best_try: Matrix<F16> {
+        is_rounding_of(best_try, truth) and accuracy.are_errors_of(errors, truth, best_try)
+      }
     :out_of_range => not is_in_range(truth)
   }
 }
@@ -45,6 +47,21 @@ pub spec fn cannot_be_stored(truth: Matrix<F64>, bounds: Errors) -> Bool {
   every matrix: Matrix<F16> {
     not (is_rounding_of(matrix, truth) and accuracy.meets(truth, matrix, bounds))
   }
+}
+
+// Rule 10: no rounding would meet bounds that beat these errors.
+pub spec fn is_unbeaten(errors: Errors, truth: Matrix<F64>) -> Bool {
+  every bounds: Errors {
+    if beats(bounds, errors) { cannot_be_stored(truth, bounds) }
+  }
+}
+
+// Whether x is better on one error and as good on the other, or alone has a finite back-focus
+// error.
+spec fn beats(x: Errors, y: Errors) -> Bool {
+  (x.determinant < y.determinant and x.back_focus <= y.back_focus)
+    or (x.back_focus < y.back_focus and x.determinant <= y.determinant)
+    or (x.back_focus < F64.infinity() and y.back_focus == F64.infinity())
 }
 
 spec fn is_in_range(truth: Matrix<F64>) -> Bool {

@@ -178,3 +178,42 @@ test "the choice, or else the best try, is the first by a plain ranking" (seed: 
       none => :missed(measured[0].errors)
     }
 }
+
+fn keep_least(edit tries: List<Errors>, key: fn(Errors) -> F64) {
+  least = tries.map(key).min() else panic("there are always roundings")
+  tries.retain(errors => key(errors) == least)
+}
+
+// The best try as README.md gives it, with each point in turn narrowing the field.
+fn model_best_try(truth: Matrix<F64>, bounds: Errors) -> Errors {
+  var tries = every_rounding(truth).map(stored => accuracy.measure(truth, stored))
+  if tries.any(errors => errors.back_focus.is_finite()) {
+    tries.retain(errors => errors.back_focus.is_finite())
+  }
+
+  (det_bound, focus_bound) = (bounds.determinant, bounds.back_focus)
+  if det_bound > 0.0 and focus_bound > 0.0 {
+    keep_least(edit tries, each => max(each.determinant / det_bound, each.back_focus / focus_bound))
+    keep_least(edit tries, each => min(each.determinant / det_bound, each.back_focus / focus_bound))
+  } else if focus_bound > 0.0 {
+    keep_least(edit tries, each => each.determinant)
+  }
+
+  keep_least(edit tries, each => each.back_focus)
+  keep_least(edit tries, each => each.determinant)
+  tries[0]
+}
+
+// Shares of the least and the greatest of these bounds overflow or vanish, and so they tie.
+const odd_bounds = [0.0, -0.0, 5e-324, 1e-9, 1e-4, 0.01, 1.7e308]
+
+test "a best try is the best of all the roundings, by their real errors" (seed: u32) {
+  var rng = random.new(seed)
+  truth = matrix(0.0, 0.0, 0.0, 0.0).map(_ => random_entry(edit rng))
+  for det_bound in odd_bounds {
+    for focus_bound in odd_bounds {
+      bounds = limits(det_bound, focus_bound)
+      if choose(truth, bounds) is :missed(errors) { expect errors == model_best_try(truth, bounds) }
+    }
+  }
+}

@@ -56,16 +56,32 @@ def run(lens, bounds):
         return done.returncode, done.stdout, file.read()
 
 
+def float_above(error):
+    if error > sys.float_info.max:
+        return math.inf
+    return float(error) if float(error) >= error else math.nextafter(float(error), math.inf)
+
+
+def best_try_order(found, bounds):
+    """The order that README.md gives, in which errors and shares are compared as floats."""
+    det, focus = map(float_above, found)
+    if bounds[1] == 0:
+        return focus == math.inf, focus, det
+    if bounds[0] == 0:
+        return focus == math.inf, det, focus
+    smaller, larger = sorted([det / bounds[0], focus / bounds[1]])
+    return focus == math.inf, larger, smaller, focus, det
+
+
 def check_best_try(truth, bounds, line):
-    """Checks that a failure's line gives the errors of one of its roundings, a little rounded up."""
+    """Checks that a failure's line gives the errors of its best rounding, a little rounded up."""
     if not roundings(truth):
         assert line == "an entry is outside -65504 to 65504", line
         return None
     shown = tuple(map(float, re.search(r"determinant (\S+), back focus (\S+)\)", line).groups()))
-    assert any(
-        all(is_shown_as(*each) for each in zip(errors(truth, stored), shown, bounds))
-        for stored in roundings(truth)
-    ), (truth, bounds, line)
+    tries = [errors(truth, stored) for stored in roundings(truth)]
+    best = min(tries, key=lambda found: best_try_order(found, bounds))
+    assert all(is_shown_as(*each) for each in zip(best, shown, bounds)), (truth, bounds, line)
     return shown
 
 
@@ -144,6 +160,10 @@ def main():
     odd = [tuple(odd_entry(rng) for _ in range(4)) for _ in range(1500)]
     for bounds in [(0.0, 0.0), (1e-300, 1e300), (1e-6, 1e-3), (0.01, 1.0), (1.7e308, 1.7e308)]:
         assert 0 < check(odd, bounds) < len(odd)
+
+    # With one bound at 0, a best try goes by that error first.
+    for bounds in [(0.0, 0.01), (0.0002, 0.0)]:
+        assert check(zoom(100) + odd[:400], bounds) > 0
 
     # Bounds that are within a float's last bit of what some rounding achieves.
     for truth in zoom(60) + odd[:120]:
