@@ -20,9 +20,6 @@
   1e-400 is 0. Using the digits as written would take exact decimal arithmetic.
 - **Should a last row with no line ending be refused?** It isn't, so a file that's cut off inside
   its last number gives a shorter number.
-- **Should a failure's "best try" be the rounding with the least real errors?** It's the best-ranked
-  one, and the ranking is poor for a very weak lens. (1, 0, 1e-9, 1) reports an infinite back-focus
-  error, though it can be stored with a bound of 1e9.
 
 ## Rules that must always hold
 1. Each stored entry is one of the two 16-bit values next to the true one.

@@ -36,6 +36,17 @@ A matrix can be rounded in 16 ways. They're ranked by the sensitivity of the two
 entry, and the first that meets both bounds in exact arithmetic is stored. 65,536 positions take
 about 0.2 s, or 1 s if they all fail.
 
+**A failure's best try** is chosen from all of its roundings, by their real errors. A finite
+back-focus error always beats an infinite one. After that:
+- If both bounds are above 0, each error is taken as a share of its bound, and the least larger
+  share wins. A tie goes to the least smaller share, then the least back-focus error, and then the
+  least determinant error.
+- If the focus bound is 0, the least back-focus error wins, and then the least determinant error.
+- If only the determinant bound is 0, the least determinant error wins, and then the least
+  back-focus error.
+
+Here the errors are rounded up to 64-bit floats, and the shares are worked out in those.
+
 ## What's proved
 
 The proofs start from the positions and the bounds as they were read, and end at the bytes that
@@ -55,6 +66,9 @@ in them rounds. They take the claims of Stet's libraries as given, and don't rul
   missed its bounds, it gives worst errors that no best try's exceed either.
 - Each position that missed its bounds has a line with a best try. Its figures are no less than
   the errors of one of that position's roundings, and are on the same sides of the bounds.
+- No other rounding of that position is better on one error and as good on the other, or has a
+  finite back-focus error where the best try's is infinite. This compares the errors as they are
+  when rounded up to 64-bit floats.
 - The worst errors and the best tries rest on a check that's made on every call: that shortening
   an error to three digits didn't round it down. If it did, the run would stop before it saved.
   That a figure's digits stand for that figure is only tested.
@@ -72,8 +86,9 @@ in them rounds. They take the claims of Stet's libraries as given, and don't rul
 
 - Reading the options and the CSV, including that every line after the header that isn't empty
   becomes a position, in order.
-- Which rounding is chosen when several meet the bounds, and which is a failure's best try: the
-  sensitivities, the ranking and its ties. They're compared with a plain model.
+- Which rounding is chosen when several meet the bounds: the sensitivities, the ranking and its
+  ties. And which is a failure's best try, where one rounding has the better determinant and another
+  the better back focus. Both are compared with plain models.
 - The rest of the report: its count, that no stored position is listed as failed, which position it
   names as the worst, that its figures are close to the errors, how numbers are written, and the
   reason that it gives for an entry beyond ±65,504.

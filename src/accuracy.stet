@@ -11,6 +11,10 @@ pub fn Errors.are_within(self, bounds: Errors) -> Bool {
   @determinant <= bounds.determinant and @back_focus <= bounds.back_focus
 }
 
+pub spec fn is_real(errors: Errors) -> Bool {
+  errors.determinant >= 0.0 and errors.back_focus >= 0.0
+}
+
 // Rule 2: the two values of ad - bc differ by no more than the bound.
 pub spec fn determinant_is_within(truth: Matrix<F64>, stored: Matrix<F16>, bound: F64) -> Bool {
   opaque

@@ -2,7 +2,7 @@
 part report_rules, proofs/report
 
 import printf
-import ./accuracy { Errors }
+import ./accuracy { Errors, is_real }
 import ./calibration { Position }
 import ./rounding { Outcome }
 

@@ -82,8 +82,6 @@ pub spec fn has_real_errors(outcome: Outcome) -> Bool {
   }
 }
 
-spec fn is_real(errors: Errors) -> Bool { errors.determinant >= 0.0 and errors.back_focus >= 0.0 }
-
 spec fn section(heading: [u8], worst: Worst, positions: [Position], bounds: Errors) -> [u8] {
   opaque
   heading

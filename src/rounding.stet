@@ -2,10 +2,11 @@
 //
 // The sensitivities rank the 16 ways to round, and exact measurement decides whether one is good
 // enough. So a poor ranking can cost some accuracy, but can't break a bound or fail a position.
+// If none is good enough, the best try is picked by the measurements alone.
 part proofs/rounding
 
 import half { F16 }
-import ./accuracy { Errors }
+import ./accuracy { Errors, is_real }
 import ./floats { f16_value }
 import ./neighbors { Neighbors }
 import ./optics { Matrix, Sensitivity }
@@ -14,7 +15,7 @@ pub data Rounding { matrix: Matrix<F16>, errors: Errors }
 
 pub type Outcome =
   | stored(Rounding)
-  | missed(Errors)  // No rounding meets both bounds. These are the errors of the best ranked.
+  | missed(Errors)  // No rounding meets both bounds. These are the errors of the best try.
   | out_of_range    // An entry is too large for 16 bits.
 
 // A number with a bit for each entry, which is set if that entry goes to its further neighbor.
@@ -28,8 +29,8 @@ pub spec fn is_right(outcome: Outcome, truth: Matrix<F64>, bounds: Errors) -> Bo
       and accuracy.are_errors_of(rounding.errors, truth, rounding.matrix)
     :missed(errors) => cannot_be_stored(truth, bounds)
       and is_unbeaten(errors, truth)
-      and any best_try: Matrix<F16> {
-        is_rounding_of(best_try, truth) and accuracy.are_errors_of(errors, truth, best_try)
+      and any matrix: Matrix<F16> {
+        is_rounding_of(matrix, truth) and accuracy.are_errors_of(errors, truth, matrix)
       }
     :out_of_range => not is_in_range(truth)
   }
@@ -79,20 +80,49 @@ pub fn choose(truth: Matrix<F64>, bounds: Errors) -> Outcome {
 
   choices = truth.map(neighbors.around)
   ways = ranked_ways(truth, choices, bounds)
+  var tries = List<Errors>()
   for at, way in ways {
     invariant every tried in ways[..at] {
       not accuracy.meets(truth, rounded(choices, tried), bounds)
     }
 
+    invariant are_measured(tries, truth, choices, ways[..at])
+
     matrix = rounded(choices, way)
     errors = accuracy.measure(truth, matrix)
     if errors.are_within(bounds) { return :stored(Rounding { matrix, errors }) }
+    tries.push(errors)
   }
 
   // Every way has been tried, and every rounding has the values of one of them.
   proof no_other_rounding(truth, choices, bounds)
-  best_try = rounded(choices, ways[0])
-  :missed(accuracy.measure(truth, best_try))
+  best = best_try(tries, bounds)
+  proof no_rounding_beats(best, truth, choices, ways, tries)
+  :missed(best)
+}
+
+fn best_try(tries: [Errors], bounds: Errors) -> Errors {
+  proved require every each in tries { is_real(each) }
+  claim any each in tries { identical(each, result) }
+  claim every each in tries { not beats(each, result) }
+
+  best = tries.min_by(errors => shortfall(errors, bounds)) else panic("nothing was tried")
+  prove every each in tries { not beats(each, best) } by { beating_is_less(each, best, bounds) }
+  best
+}
+
+// Orders a failed position's roundings, with the best try least. Every share of a bound of 0 would
+// be infinite, so there the errors themselves are compared.
+fn shortfall(errors: Errors, bounds: Errors) -> (Bool, F64, F64, F64, F64) {
+  (first, second) = if bounds.determinant > 0.0 and bounds.back_focus > 0.0 {
+    strain(errors, bounds)
+  } else if bounds.back_focus > 0.0 {
+    (errors.determinant, errors.back_focus)
+  } else {
+    (errors.back_focus, errors.determinant)
+  }
+
+  (not errors.back_focus.is_finite(), first, second, errors.back_focus, errors.determinant)
 }
 
 fn rounded(choices: Matrix<Neighbors>, way: Way) -> Matrix<F16> {
@@ -138,7 +168,8 @@ fn strain(errors: Errors, bounds: Errors) -> (F64, F64) {
   (max(determinant, back_focus), min(determinant, back_focus))
 }
 
-// A NaN, as is predicted for a lens with no focus, takes no share. `abs` is for a bound of -0.
+// A NaN, as is predicted for a lens with no focus, takes no share, and nothing takes a share of an
+// infinite bound. `abs` is for a bound of -0.
 fn share(error: F64, bound: F64) -> F64 {
-  if error > 0.0 { error / bound.abs() } else { 0.0 }
+  if error > 0.0 and bound.is_finite() { error / bound.abs() } else { 0.0 }
 }

@@ -43,7 +43,7 @@ fn missed_by(truth: Matrix<F64>, best_try: Matrix<F64>) -> Outcome {
   :missed(accuracy.measure(truth, best_try.map(F16.from_f64)))
 }
 
-test "a failure's best try is its best-ranked rounding, and not its nearest" {
+test "a failure's best try needn't be its nearest rounding" {
   truth = matrix(1.0 + 0.4 * gap, 0.0, -1.0, 1.0 + 0.45 * gap)
   expect choose(truth, limits(0.1 * gap, gap))
     == missed_by(truth, matrix(1.0, 0.0, -1.0, 1.0 + gap))
@@ -52,8 +52,10 @@ test "a failure's best try is its best-ranked rounding, and not its nearest" {
 test "a bound of zero ranks first what meets it, whatever its sign" {
   // The determinant is a + c, which only stays as it is if they go opposite ways.
   truth = matrix(1.0 + 0.25 * gap, -1.0, 1.0 + 0.75 * gap, 1.0)
-  expect choose(truth, limits(each(0.0, -0.0), 0.1 * gap))
-    == missed_by(truth, matrix(1.0, -1.0, 1.0 + gap, 1.0))
+  (bounds, opposite) = (limits(each(0.0, -0.0), 0.1 * gap), matrix(1.0, -1.0, 1.0 + gap, 1.0))
+  choices = truth.map(neighbors.around)
+  expect rounded(choices, ranked_ways(truth, choices, bounds)[0]).map(neighbors.widen) == opposite
+  expect choose(truth, bounds) == missed_by(truth, opposite)
 }
 
 test "an entry that affects nothing goes to its nearest neighbor" {
@@ -164,7 +166,7 @@ fn model_rank(truth: Matrix<F64>, stored: Matrix<F16>, bounds: Errors) -> List<F
   shares.map(each => each.abs()).sorted_by(each => -each)
 }
 
-test "the choice, or else the best try, is the first by a plain ranking" (seed: u32) {
+test "the choice is the first by a plain ranking that meets both bounds" (seed: u32) {
   var rng = random.new(seed)
   (a, b, c) = (0.2 + rng.float(), 50.0 * rng.float(), -0.01 - 0.03 * rng.float())
   truth = matrix(a, b, c, (1.0 + b * c) / a)
@@ -175,7 +177,7 @@ test "the choice, or else the best try, is the first by a plain ranking" (seed: 
   expect choose(truth, bounds)
     == match measured.first_where(each => each.errors.are_within(bounds)) {
       some(first) => Outcome.stored(first)
-      none => :missed(measured[0].errors)
+      none => :missed(model_best_try(truth, bounds))
     }
 }
 

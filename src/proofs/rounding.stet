@@ -26,6 +26,44 @@ proof fn no_other_rounding(truth: Matrix<F64>, choices: Matrix<Neighbors>, bound
   }
 }
 
+spec fn are_measured(
+  tries: [Errors],
+  truth: Matrix<F64>,
+  choices: Matrix<Neighbors>,
+  ways: [Way],
+) -> Bool {
+  tries.size == ways.size and every at, way in ways {
+    accuracy.are_errors_of(tries[at], truth, rounded(choices, way))
+  }
+}
+
+// A smaller error never has a larger share, and where the shares tie, the errors decide.
+proof fn beating_is_less(x: Errors, y: Errors, bounds: Errors) {
+  require is_real(x), is_real(y)
+  claim shortfall(x, bounds) == shortfall(x, bounds)  // It has no NaN.
+  claim if beats(x, y) { shortfall(x, bounds) < shortfall(y, bounds) }
+}
+
+// A way that met bounds which beat the best try would have errors that beat it too.
+proof fn no_rounding_beats(
+  best: Errors,
+  truth: Matrix<F64>,
+  choices: Matrix<Neighbors>,
+  ways: [Way],
+  tries: [Errors],
+) {
+  require are_around(choices, truth), are_measured(tries, truth, choices, ways)
+  require every way: Way { ways.has(way) }
+  require every each in tries { not beats(each, best) }
+  claim is_unbeaten(best, truth)
+
+  prove every bounds: Errors {
+    if beats(bounds, best) { cannot_be_stored(truth, bounds) }
+  } by {
+    if beats(bounds, best) { no_other_rounding(truth, choices, bounds) }
+  }
+}
+
 proof fn same_values_meet_alike(
   truth: Matrix<F64>,
   x: Matrix<F16>,
