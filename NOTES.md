@@ -1,25 +1,7 @@
 # Notes
 
 ## Open questions about the spec
-- **What does the table hold where a position failed?** Leaving it out would shift every later
-  position, so it keeps its slot, which is filled with NaNs. The rest of the table is written, and
-  the exit code is 1. If a controller can't test for NaN, don't load a table from such a run.
-- **Who states the bounds?** The engineer does, on the command line. Both are absolute, and apply to
-  every position.
-- **Do "the worst errors across every position" count the failed ones?** The report gives both: the
-  worst in the table and, if any position missed its bounds, the worst with those counted too.
-- **What's the back-focus error where there's no focus (C = 0)?** C is stored as 0, so the stored
-  lens has no focus either, and the error counts as 0.
-  Rounding any other C to 0 is an infinite error.
-- **Should an entry just beyond ±65,504 be rounded to that?** It isn't between two 16-bit values, so
-  its position fails whatever the bounds are, and has no errors to report. So (1, 65505, 0, 1)
-  fails, though storing 65,504 would change neither property. It could be stored if its bounds hold.
-- **Is "full precision" 64 bits, or every digit that's written?** The true value of an entry or a
-  bound is the 64-bit float nearest to what was written, and a figure in the report stands for its
-  nearest one too. So (1.00005, 0, 0, 1) misses a determinant bound of 0.00005, by 1e-16, and a C of
-  1e-400 is 0. Using the digits as written would take exact decimal arithmetic.
-- **Should a last row with no line ending be refused?** It isn't, so a file that's cut off inside
-  its last number gives a shorter number.
+None.
 
 ## Rules that must always hold
 1. Each stored entry is one of the two 16-bit values next to the true one.
@@ -37,9 +19,20 @@
     other.
 
 ## Other rules
+- A failed position keeps its slot, filled with NaNs. The rest of the table is written, and the exit
+  code is 1.
+- The engineer states the bounds, on the command line. Both are absolute, and apply to every
+  position.
+- The report gives the worst errors in the table and, if any position missed its bounds, the worst
+  with those positions' best tries counted too.
+- An entry beyond ±65,504 fails its position, whatever the bounds are, and there's no best try.
+- A number that's read or printed stands for its nearest 64-bit float. So (1.00005, 0, 0, 1) misses
+  a determinant bound of 0.00005, by 1e-16, and a C of 1e-400 is 0.
 - An entry that's a 16-bit value already is stored unchanged.
 - An error may equal its bound, and a bound may be 0, or -0, which is the same.
 - The determinant is compared with the input's own, which needn't be 1.
+- A C of exactly 0 is stored as 0, and has no back-focus error. Rounding any other C to 0 is an
+  infinite error.
 - Only a C of exactly 0 means no focus. One such as 1e-17 is a very distant focus, which will fail
   unless A is about as small.
 - Of the roundings that meet both bounds, it prefers the one whose larger error, as a share of its
@@ -51,6 +44,7 @@
   a label: rows aren't sorted, and names may repeat.
 - A cell with an LF or a CR is refused, with the line on which its row begins. A quote that's out of
   place or never closed, or a lone CR outside quotes, is refused as bad CSV.
+- The last row needs no line ending, since files typed by hand often lack one.
 - A malformed row, or a file with no positions, stops the run before the table is touched.
 - The table can't go to the standard output, by any name, since the report goes there. Both may go
   to /dev/null.

@@ -22,12 +22,14 @@ With `--focus-bound 0.01`, two positions fail, and each gets a line like this:
 and angle u leaves the lens at height ay + bu and angle cy + du. So the determinant is ad − bc, and
 the back-focus distance is −a/c, in the file's unit of length. Both bounds are absolute.
 A row is one line, so a cell that contains a line break is refused, in any column and in the header.
-For a ditto mark, write `""""`, as a spreadsheet does.
+For a ditto mark, write `""""`, as a spreadsheet does. The last row needs no line ending, so a file
+that's cut off inside its last number, or between rows, can't be noticed.
 
 **The table** has no header. Row n of the input, counting from 0, is in slot n, which is the 8 bytes
 at offset 8n: a, b, c and d, each a little-endian IEEE 754 binary16. A failed position's slot has
-four NaNs (0x7e00). The controller has to read subnormal numbers, and work in more than 16 bits:
-the bounds are on the stored matrix, and don't cover rounding in the controller's own arithmetic.
+four NaNs (0x7e00), so if the controller can't test for NaN, don't load a table that has a failure.
+The controller has to read subnormal numbers, and work in more than 16 bits: the bounds are on the
+stored matrix, and don't cover rounding in the controller's own arithmetic.
 
 **The exit code** is 0 if every position was stored, 1 if any failed, 2 for bad input or options,
 and 3 if the table or the report couldn't be written.
