@@ -4,6 +4,8 @@
 None.
 
 ## Rules that must always hold
+With a plane P, the true matrix is the file's, moved to (a + Pc, b + Pd, c, d) with no rounding.
+
 1. Each stored entry is one of the two 16-bit values next to the true one.
 2. No stored matrix has a determinant that's further from the true one than my bound.
 3. No stored matrix has a back-focus distance that's further from the true one than my bound.
@@ -17,6 +19,10 @@ None.
    order.
 10. No rounding of a failed position beats its best try on one error while being as good on the
     other.
+11. For every stored position that has a focus, P − A/C, taken from the table's bytes alone, is
+    within my bound of the back focus in my file.
+12. `auto` never stores fewer positions than a run without a plane.
+13. Giving the plane that `auto` printed gives the same table and the same report.
 
 ## Other rules
 - A failed position keeps its slot, filled with NaNs. The rest of the table is written, and the exit
@@ -26,6 +32,7 @@ None.
 - The report gives the worst errors in the table and, if any position missed its bounds, the worst
   with those positions' best tries counted too.
 - An entry beyond ±65,504 fails its position, whatever the bounds are, and there's no best try.
+  With a plane, that goes by the moved entries, and not the file's.
 - A number that's read or printed stands for its nearest 64-bit float. So (1.00005, 0, 0, 1) misses
   a determinant bound of 0.00005, by 1e-16, and a C of 1e-400 is 0.
 - An entry that's a 16-bit value already is stored unchanged.
@@ -48,3 +55,16 @@ None.
 - A malformed row, or a file with no positions, stops the run before the table is touched.
 - The table can't go to the standard output, by any name, since the report goes there. Both may go
   to /dev/null.
+- `--plane` takes `auto` or a number from -65504 to 65504. Anything else stops the run, with exit
+  code 2, before the table is touched.
+- The plane is the 16-bit value nearest to the number. A tie goes to the even one, and a zero is +0.
+  The number, like the middle that `auto` works out, is a 64-bit float before it's rounded.
+- Whenever `--plane` is given, the table ends in P and the report's second line gives it, even if P
+  is 0 or every position fails.
+- An entry to which the move adds 0 stays as it is, even a -0, so a plane of 0 changes no slot. One
+  that the move cancels is +0.
+- `auto` sorts the distances -a/c that are within ±65,504, keeping repeats. It considers 0, the
+  middle of the least and the greatest, and the distance at place k × (n − 1) / 16, rounded down,
+  for each k from 0 to 16. With no distances, P is 0.
+- Of those planes, the one that stores the most of the file's positions wins. A tie goes to the one
+  nearest the rounded middle, and then to the lower.
