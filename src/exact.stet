@@ -4,7 +4,8 @@ must only panic explicitly
 part proofs/exact
 
 import big { Integer, Nat, power }
-import ./floats { Parts, f64_infinity, f64_size, f64_steps, f64_value, one }
+import half { F16 }
+import ./floats { Parts, f16_value, f64_infinity, f64_size, f64_steps, f64_value, one }
 
 // The number mantissa * 2^exponent, in the square of a float's unit.
 pub type Exact { mantissa: Integer, exponent: Exponent }
@@ -28,6 +29,19 @@ fn signed_mantissa(x: Parts) -> Integer {
   Integer.from_int(if x.is_negative { -x.mantissa } else { x.mantissa })
 }
 
+pub fn from_float(x: F64) -> Exact {
+  claim result.value() == f64_value(x) * one()
+
+  product(floats.split_f64(x), floats.one_in_parts())
+}
+
+pub fn Exact.plus(self, other: Exact) -> Exact {
+  claim result.value() == @value() + other.value()
+
+  exponent = min(@exponent, other.exponent)
+  Exact { mantissa: @in_units(exponent).add(other.in_units(exponent)), exponent }
+}
+
 pub fn Exact.minus(self, other: Exact) -> Exact {
   claim result.value() == @value() - other.value()
 
@@ -42,6 +56,33 @@ fn Exact.in_units(self, exponent: Exponent) -> Integer {
 
   proof big.exponents_add(2, @exponent - exponent, exponent)
   @mantissa.shl(@exponent - exponent)
+}
+
+// Whether x is on the same side of every 16-bit value as a number, in the square of the unit, is.
+pub spec fn stands_for(x: F64, number: Int) -> Bool {
+  opaque
+  every entry: F16 {
+    (f16_value(entry) < f64_value(x)) == (f16_value(entry) * one() < number)
+      and (f16_value(entry) > f64_value(x)) == (f16_value(entry) * one() > number)
+  }
+}
+
+// Returns the number itself if it's an F64, and otherwise the finite F64 next to it whose last bit
+// is 1. No 16-bit value ends in that bit, nor does a point halfway between two. So the result has
+// the number's own 16-bit neighbors, and the same one is nearer. The nearest F64 needn't.
+pub fn Exact.rounded_to_odd(self) -> F64 {
+  claim stands_for(result, @value())
+
+  above = bits_rounded_up(@mantissa.magnitude, @exponent, Nat.from_u64(1), floats.unit_bits)
+  sign: u64 = if @mantissa.negative { 1 << 63 } else { 0 }
+  outer = F64.from_bits(sign + u64(above))
+  if above % 2 == 1 or @equals(outer) { outer } else { F64.from_bits(sign + u64(above - 1)) }
+}
+
+fn Exact.equals(self, x: F64) -> Bool {
+  claim result == (x.is_finite() and @value() == f64_value(x) * one())
+
+  x.is_finite() and @minus(from_float(x)).mantissa.is_zero()
 }
 
 // Whether |dividend / divisor| is at most the bound. It's multiplied out, so that nothing rounds.

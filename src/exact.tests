@@ -45,3 +45,24 @@ test "a ratio just beside any power of two" {
     expect size(exactly(-x).minus(hair)) == x.nextafter(F64.infinity())
   }
 }
+
+test "a sum keeps the bits that floats would lose" {
+  expect size(from_float(1e300).plus(from_float(1e-300)).plus(from_float(-1e300))) == 1e-300
+}
+
+test "a float is rounded to itself, and a number just beside it to an odd float" (bits: u64) {
+  x = F64.from_bits(bits)
+  if not x.is_finite() or x == 0.0 { return }
+
+  expect from_float(x).rounded_to_odd() == x
+  (hair, toward) = each((1e-30, 2.0 * x), (-1e-30, 0.0))
+  expect from_float(x).plus(times(x, hair)).rounded_to_odd()
+    == if bits % 2 == 1 { x } else { x.nextafter(toward) }
+}
+
+test "rounding to odd never makes a zero or an infinity" {
+  sign = each(1.0, -1.0)
+  expect times(sign * 1e-300, 1e-300).rounded_to_odd() == sign * F64.from_bits(1)
+  expect times(sign * 1e300, 1e300).rounded_to_odd() == sign * F64.max_value()
+  expect from_float(sign).plus(from_float(-sign)).rounded_to_odd().bits() == 0
+}
