@@ -1,6 +1,10 @@
 fn matrix(a: F64, b: F64, c: F64, d: F64) -> Matrix<F64> { Matrix { a, b, c, d } }
 
-fn errors_of_nearest(truth: Matrix<F64>) -> Errors { measure(truth, truth.map(F16.from_f64)) }
+fn at(plane: F64, original: Matrix<F64>) -> Moved { Moved { original, plane: F16.from_f64(plane) } }
+
+fn errors_of_nearest(truth: Matrix<F64>) -> Errors {
+  measure(at(0.0, truth), truth.map(F16.from_f64))
+}
 
 test "a matrix that's stored exactly has no error" {
   expect errors_of_nearest(matrix(1.0, 8.0, -0.03125, 0.75))
@@ -10,8 +14,16 @@ test "a matrix that's stored exactly has no error" {
 test "errors worked by hand" {
   // The determinants are 1 and 2.5, and the back focuses are 32 and 24.
   stored = matrix(1.5, 16.0, -0.0625, 1.0).map(F16.from_f64)
-  expect measure(matrix(1.0, 8.0, -0.03125, 0.75), stored)
+  expect measure(at(0.0, matrix(1.0, 8.0, -0.03125, 0.75)), stored)
     == Errors { determinant: 1.5, back_focus: 8.0 }
+}
+
+test "the stored back focus is counted from the plane" {
+  // The true back focus is 32, and the stored one is 24 beyond the plane.
+  stored = matrix(1.5, 16.0, -0.0625, 1.0).map(F16.from_f64)
+  (plane, back_focus) = each((8.0, 0.0), (10.5, 2.5), (-8.0, 16.0))
+  expect measure(at(plane, matrix(1.0, 8.0, -0.03125, 0.75)), stored)
+    == Errors { determinant: 1.5, back_focus }
 }
 
 test "an error that floats would lose is seen" {

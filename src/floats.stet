@@ -103,6 +103,18 @@ pub fn split_f16(x: F16) -> Parts {
   Parts { is_negative: x.bits() >= 1 << 15, mantissa, exponent: exponent + f16_scale }
 }
 
+// The product of two F16s is a whole number of units, and fits in an F64.
+pub fn f16_product(x: F16, y: F16) -> Parts {
+  claim result.value() * one() == f16_value(x) * f16_value(y)
+
+  (first, second) = (split_f16(x), split_f16(y))
+  Parts {
+    is_negative: first.is_negative != second.is_negative,
+    mantissa: first.mantissa * second.mantissa,
+    exponent: first.exponent + second.exponent - unit_bits,
+  }
+}
+
 // The code shares its constants with the claims, so this checks that they agree on what 1 is.
 pub proof fn both_formats_have_one() {
   claim f64_value(1.0) == one() and f16_value(F16.from_bits(0x3c00)) == one()

@@ -3,7 +3,8 @@ part proofs/neighbors
 
 import big { power }
 import half { F16 }
-import ./floats { Parts, f16_scale, f16_steps, f16_value, f64_value }
+import ./exact
+import ./floats { Parts, f16_scale, f16_steps, f16_value, f64_value, one }
 
 // The largest finite F16. A number beyond it doesn't lie between two of them.
 pub const largest = 65_504.0
@@ -15,26 +16,29 @@ pub fn is_in_range(x: F64) -> Bool { x.abs() <= largest }
 
 pub fn widen(entry: F16) -> F64 { F64(entry.to_f32()) }
 
-// Whether entry is finite, and no other 16-bit value is at x or on the way to it.
-pub spec fn is_next_to(entry: F16, x: F64) -> Bool {
+// Whether entry is finite, and no other 16-bit value is at x or on the way to it. Here x is in the
+// square of a float's unit, so it may be a moved entry.
+pub spec fn is_next_to(entry: F16, x: Int) -> Bool {
   opaque
   floats.is_finite_f16(entry) and every other: F16 {
-    not (f16_value(entry) < f16_value(other) <= f64_value(x))
-      and not (f64_value(x) <= f16_value(other) < f16_value(entry))
+    not (f16_value(entry) < f16_value(other) and f16_value(other) * one() <= x)
+      and not (f16_value(entry) > f16_value(other) and f16_value(other) * one() >= x)
   }
 }
 
 // Whether both are next to x, with one on each side of it.
-pub spec fn Neighbors.are_around(self, x: F64) -> Bool {
-  (nearest, other) = (f16_value(@nearest), f16_value(@other))
+pub spec fn Neighbors.are_around(self, x: Int) -> Bool {
+  (nearest, other) = (f16_value(@nearest) * one(), f16_value(@other) * one())
   is_next_to(@nearest, x)
     and is_next_to(@other, x)
-    and min(nearest, other) <= f64_value(x) <= max(nearest, other)
+    and min(nearest, other) <= x <= max(nearest, other)
 }
 
 pub fn around(x: F64) -> Neighbors {
   require is_in_range(x)
-  claim result.are_around(x)
+  claim every number: Int {
+    if exact.stands_for(x, number) { result.are_around(number) }
+  }
 
   parts = floats.split_f64(x)
   (below, above) = bracket(parts)

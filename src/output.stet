@@ -1,6 +1,7 @@
 // Works out all that a run gives the engineer: the table, the report and whether it's complete.
 import ./accuracy { Errors }
 import ./calibration { Position }
+import ./moving { Moved }
 import ./packing
 import ./report
 import ./rounding { Outcome }
@@ -11,11 +12,12 @@ pub data Output { table: List<u8>, report: Text, is_complete: Bool }
 // meets both bounds, or is marked because there's none.
 pub spec fn is_right_table(table: [u8], positions: [Position], bounds: Errors) -> Bool {
   table.size == 8 * positions.size and every slot, position in positions {
+    truth = unmoved(position)
     if packing.is_marked(table, slot) {
-      rounding.cannot_be_stored(position.matrix, bounds)
+      rounding.cannot_be_stored(truth, bounds)
     } else {
-      rounding.is_rounding_of(packing.matrix_at(table, slot), position.matrix)
-        and accuracy.meets(position.matrix, packing.matrix_at(table, slot), bounds)
+      rounding.is_rounding_of(packing.matrix_at(table, slot), truth)
+        and accuracy.meets(truth, packing.matrix_at(table, slot), bounds)
     }
   }
 }
@@ -44,8 +46,12 @@ pub spec fn has_no_mark(table: [u8]) -> Bool {
 
 spec fn are_right(outcomes: [Outcome], positions: [Position], bounds: Errors) -> Bool {
   outcomes.size == positions.size and every slot, outcome in outcomes {
-    rounding.is_right(outcome, positions[slot].matrix, bounds)
+    rounding.is_right(outcome, unmoved(positions[slot]), bounds)
   }
+}
+
+fn unmoved(position: Position) -> Moved {
+  Moved { original: position.matrix, plane: moving.no_plane }
 }
 
 pub fn prepare(positions: [Position], bounds: Errors) -> Output {
@@ -53,7 +59,7 @@ pub fn prepare(positions: [Position], bounds: Errors) -> Output {
   claim is_right_report(result.report.bytes, result.table, positions, bounds)
   claim result.is_complete == has_no_mark(result.table)
 
-  outcomes = positions.map(position => rounding.choose(position.matrix, bounds))
+  outcomes = positions.map(position => rounding.choose(unmoved(position), bounds))
 
   // A stored entry is finite, so it can't be taken for the mark of a failure.
   table = packing.encode(outcomes)

@@ -7,7 +7,8 @@ part proofs/rounding
 
 import half { F16 }
 import ./accuracy { Errors, is_real }
-import ./floats { f16_value }
+import ./floats { f16_value, one }
+import ./moving { Estimate, Moved }
 import ./neighbors { Neighbors }
 import ./optics { Matrix, Sensitivity }
 
@@ -22,7 +23,7 @@ pub type Outcome =
 type Way = Int where 0 <= it < 16
 
 // Rules 1 to 4 and 10, for one position.
-pub spec fn is_right(outcome: Outcome, truth: Matrix<F64>, bounds: Errors) -> Bool {
+pub spec fn is_right(outcome: Outcome, truth: Moved, bounds: Errors) -> Bool {
   match outcome {
     :stored(rounding) => is_rounding_of(rounding.matrix, truth)
       and accuracy.meets(truth, rounding.matrix, bounds)
@@ -36,22 +37,22 @@ pub spec fn is_right(outcome: Outcome, truth: Matrix<F64>, bounds: Errors) -> Bo
   }
 }
 
-pub spec fn is_rounding_of(matrix: Matrix<F16>, truth: Matrix<F64>) -> Bool {
+pub spec fn is_rounding_of(matrix: Matrix<F16>, truth: Moved) -> Bool {
   is_in_range(truth)
-    and neighbors.is_next_to(matrix.a, truth.a)
-    and neighbors.is_next_to(matrix.b, truth.b)
-    and neighbors.is_next_to(matrix.c, truth.c)
-    and neighbors.is_next_to(matrix.d, truth.d)
+    and neighbors.is_next_to(matrix.a, truth.a())
+    and neighbors.is_next_to(matrix.b, truth.b())
+    and neighbors.is_next_to(matrix.c, truth.c())
+    and neighbors.is_next_to(matrix.d, truth.d())
 }
 
-pub spec fn cannot_be_stored(truth: Matrix<F64>, bounds: Errors) -> Bool {
+pub spec fn cannot_be_stored(truth: Moved, bounds: Errors) -> Bool {
   every matrix: Matrix<F16> {
     not (is_rounding_of(matrix, truth) and accuracy.meets(truth, matrix, bounds))
   }
 }
 
 // Rule 10: no rounding would meet bounds that beat these errors.
-pub spec fn is_unbeaten(errors: Errors, truth: Matrix<F64>) -> Bool {
+pub spec fn is_unbeaten(errors: Errors, truth: Moved) -> Bool {
   every bounds: Errors {
     if beats(bounds, errors) { cannot_be_stored(truth, bounds) }
   }
@@ -65,21 +66,23 @@ spec fn beats(x: Errors, y: Errors) -> Bool {
     or (x.back_focus < F64.infinity() and y.back_focus == F64.infinity())
 }
 
-spec fn is_in_range(truth: Matrix<F64>) -> Bool {
-  truth.a.abs() <= 65_504.0
-    and truth.b.abs() <= 65_504.0
-    and truth.c.abs() <= 65_504.0
-    and truth.d.abs() <= 65_504.0
+spec fn is_in_range(truth: Moved) -> Bool {
+  limit = 65_504 * one() * one()
+  -limit <= truth.a() <= limit
+    and -limit <= truth.b() <= limit
+    and -limit <= truth.c() <= limit
+    and -limit <= truth.d() <= limit
 }
 
-pub fn choose(truth: Matrix<F64>, bounds: Errors) -> Outcome {
+pub fn choose(truth: Moved, bounds: Errors) -> Outcome {
   claim is_right(result, truth, bounds)
   claim (result is :out_of_range) == not is_in_range(truth)
 
-  if not truth.entries().all(neighbors.is_in_range) { return :out_of_range }
+  estimate = truth.estimate()
+  if not estimate.near.entries().all(neighbors.is_in_range) { return :out_of_range }
 
-  choices = truth.map(neighbors.around)
-  ways = ranked_ways(truth, choices, bounds)
+  choices = estimate.near.map(neighbors.around)
+  ways = ranked_ways(estimate, choices, bounds)
   var tries = List<Errors>()
   for at, way in ways {
     invariant every tried in ways[..at] {
@@ -135,27 +138,28 @@ fn rounded(choices: Matrix<Neighbors>, way: Way) -> Matrix<F16> {
 }
 
 // Puts the most promising first. The sort is stable, so a tie goes to the nearer neighbor.
-fn ranked_ways(truth: Matrix<F64>, choices: Matrix<Neighbors>, bounds: Errors) -> [Way; 16] {
+fn ranked_ways(truth: Estimate, choices: Matrix<Neighbors>, bounds: Errors) -> [Way; 16] {
   claim every way: Way { result.has(way) }
 
-  sensitivity = optics.sensitivity(truth)
+  sensitivity = optics.sensitivity(truth.near)
   var ways: [Way; 16] = [0, 1, 2, 3, 4, 5, 6, 7, 8, 9, 10, 11, 12, 13, 14, 15]
   ways.sort_by(way => strain(predict(sensitivity, truth, rounded(choices, way)), bounds))
   ways
 }
 
 // Estimates the errors, to first order.
-fn predict(sensitivity: Sensitivity, truth: Matrix<F64>, stored: Matrix<F16>) -> Errors {
+fn predict(sensitivity: Sensitivity, truth: Estimate, stored: Matrix<F16>) -> Errors {
   Errors {
     determinant: change(sensitivity.determinant, truth, stored).abs(),
     back_focus: change(sensitivity.back_focus, truth, stored).abs(),
   }
 }
 
-fn change(slopes: Matrix<F64>, truth: Matrix<F64>, stored: Matrix<F16>) -> F64 {
+fn change(slopes: Matrix<F64>, truth: Estimate, stored: Matrix<F16>) -> F64 {
   var total = 0.0
   for i in 0..4 {
-    total += slopes.entries()[i] * (neighbors.widen(stored.entries()[i]) - truth.entries()[i])
+    offset = neighbors.widen(stored.entries()[i]) - truth.near.entries()[i]
+    total += slopes.entries()[i] * (offset - truth.remainder.entries()[i])
   }
 
   total

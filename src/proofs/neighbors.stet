@@ -26,7 +26,7 @@ proof fn nothing_between(x: F64, below: Int, above: Int, inner: F16, outer: F16)
   require is_bracket(below, above, size_of(x)), above < floats.f16_infinity
   require inner.bits() == below + if x.bits() >= 1 << 63 { 0x8000 } else { 0 }
   require outer.bits() == above + if x.bits() >= 1 << 63 { 0x8000 } else { 0 }
-  claim is_next_to(inner, x) and is_next_to(outer, x)
+  claim is_next_to(inner, f64_value(x) * one()) and is_next_to(outer, f64_value(x) * one())
   claim f16_value(inner) <= f64_value(x) <= f16_value(outer)
     or f16_value(outer) <= f64_value(x) <= f16_value(inner)
 
@@ -40,7 +40,7 @@ proof fn nothing_between(x: F64, below: Int, above: Int, inner: F16, outer: F16)
 }
 
 // No third value is next to x.
-pub proof fn only_two(pair: Neighbors, x: F64, entry: F16) {
+pub proof fn only_two(pair: Neighbors, x: Int, entry: F16) {
   require pair.are_around(x), is_next_to(entry, x)
   claim f16_value(entry) == f16_value(pair.nearest) or f16_value(entry) == f16_value(pair.other)
 }

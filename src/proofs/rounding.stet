@@ -1,14 +1,14 @@
 part of rounding
 
-spec fn are_around(choices: Matrix<Neighbors>, truth: Matrix<F64>) -> Bool {
-  choices.a.are_around(truth.a)
-    and choices.b.are_around(truth.b)
-    and choices.c.are_around(truth.c)
-    and choices.d.are_around(truth.d)
+spec fn are_around(choices: Matrix<Neighbors>, truth: Moved) -> Bool {
+  choices.a.are_around(truth.a())
+    and choices.b.are_around(truth.b())
+    and choices.c.are_around(truth.c())
+    and choices.d.are_around(truth.d())
 }
 
 // A rounding's bits may differ from those of its way, but only in the sign of a zero.
-proof fn no_other_rounding(truth: Matrix<F64>, choices: Matrix<Neighbors>, bounds: Errors) {
+proof fn no_other_rounding(truth: Moved, choices: Matrix<Neighbors>, bounds: Errors) {
   require are_around(choices, truth)
   require every way: Way { not accuracy.meets(truth, rounded(choices, way), bounds) }
   claim cannot_be_stored(truth, bounds)
@@ -17,10 +17,10 @@ proof fn no_other_rounding(truth: Matrix<F64>, choices: Matrix<Neighbors>, bound
     if is_rounding_of(matrix, truth) { not accuracy.meets(truth, matrix, bounds) }
   } by {
     if is_rounding_of(matrix, truth) {
-      neighbors.only_two(choices.a, truth.a, matrix.a)
-      neighbors.only_two(choices.b, truth.b, matrix.b)
-      neighbors.only_two(choices.c, truth.c, matrix.c)
-      neighbors.only_two(choices.d, truth.d, matrix.d)
+      neighbors.only_two(choices.a, truth.a(), matrix.a)
+      neighbors.only_two(choices.b, truth.b(), matrix.b)
+      neighbors.only_two(choices.c, truth.c(), matrix.c)
+      neighbors.only_two(choices.d, truth.d(), matrix.d)
       same_values_meet_alike(truth, matrix, rounded(choices, way_to(matrix, choices)), bounds)
     }
   }
@@ -28,7 +28,7 @@ proof fn no_other_rounding(truth: Matrix<F64>, choices: Matrix<Neighbors>, bound
 
 spec fn are_measured(
   tries: [Errors],
-  truth: Matrix<F64>,
+  truth: Moved,
   choices: Matrix<Neighbors>,
   ways: [Way],
 ) -> Bool {
@@ -47,7 +47,7 @@ proof fn beating_is_less(x: Errors, y: Errors, bounds: Errors) {
 // A way that met bounds which beat the best try would have errors that beat it too.
 proof fn no_rounding_beats(
   best: Errors,
-  truth: Matrix<F64>,
+  truth: Moved,
   choices: Matrix<Neighbors>,
   ways: [Way],
   tries: [Errors],
@@ -64,12 +64,7 @@ proof fn no_rounding_beats(
   }
 }
 
-proof fn same_values_meet_alike(
-  truth: Matrix<F64>,
-  x: Matrix<F16>,
-  y: Matrix<F16>,
-  bounds: Errors,
-) {
+proof fn same_values_meet_alike(truth: Moved, x: Matrix<F16>, y: Matrix<F16>, bounds: Errors) {
   require f16_value(x.a) == f16_value(y.a), f16_value(x.b) == f16_value(y.b)
   require f16_value(x.c) == f16_value(y.c), f16_value(x.d) == f16_value(y.d)
   claim accuracy.meets(truth, x, bounds) == accuracy.meets(truth, y, bounds)
