@@ -1,12 +1,14 @@
-// zoomtable FILE --out TABLE --det-bound ERROR --focus-bound ERROR
+// zoomtable FILE --out TABLE --det-bound ERROR --focus-bound ERROR [--plane Z]
 import cli
 import io
 import system
 import ./accuracy { Errors }
 import ./calibration
 import ./output
+import ./planes
 
 type Bound = F64 where 0.0 <= it <= F64.max_value(), "has to be a finite number, 0 or more"
+type Distance = F64 where -65_504.0 <= it <= 65_504.0, "has to be a number from -65504 to 65504"
 
 // Packs a zoom lens's ray matrices into a table of 16-bit floats.
 data Options {
@@ -14,13 +16,15 @@ data Options {
   out: cli.File,       // where to write the table
   det_bound: Bound,    // the largest error allowed in a determinant
   focus_bound: Bound,  // the largest error allowed in a back-focus distance, in FILE's unit
+  plane: Distance?,    // measure the matrices from this far behind the lens
 }
 
 Options is cli.Cli {
   file as "FILE",
   out as "-o --out TABLE",
   det_bound as "--det-bound ERROR",
-  focus_bound as "--focus-bound ERROR"
+  focus_bound as "--focus-bound ERROR",
+  plane as "--plane Z"
 }
 
 // The ways that a run can stop early. Each one holds the message for the user.
@@ -41,7 +45,7 @@ claim before io.save(path, _, _) {
     or io.is_same_file(path, null_path()) returned true
 }
 
-// What's saved is the right table for the file and the bounds that were asked for.
+// What's saved is the right table for the file, the bounds and the plane that were asked for.
 claim before io.save(_, table, _) {
   any cli.read<Options>(_, _, _, _, _) returned options {
     any io.read_text(file, _) returned text {
@@ -49,6 +53,7 @@ claim before io.save(_, table, _) {
         file == options.file.path()
           and parsed == text
           and output.is_right_table(table, positions, bounds_in(options))
+          and output.has_right_plane(table, options.plane.map(planes.nearest))
       }
     }
   }
@@ -76,7 +81,7 @@ fn run(options: Options) -> Bool {
   check_destination(out, file) catch io.Error(e) { fail Failure.write_failed("{e}") }
 
   bounds = Errors { determinant: options.det_bound, back_focus: options.focus_bound }
-  prepared = output.prepare(positions, bounds)
+  prepared = output.prepare(positions, bounds, options.plane.map(planes.nearest))
 
   io.save(out, prepared.table) catch e { fail Failure.write_failed("{e}") }
   io.write_stdout(prepared.report) catch e {

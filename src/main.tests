@@ -196,6 +196,97 @@ test "the sample gives the report that README.md shows" with scenarios {
   })
 }
 
+// Runs the tool on these rows, with more options after the two bounds.
+fn run_on(rows: Str, det_bound: Str, focus_bound: Str, more: Str) -> CommandResult {
+  write_file("lens.csv", "position,a,b,c,d\n{rows}\n")
+  run_command("lens.csv -o table --det-bound {det_bound} --focus-bound {focus_bound} {more}")
+}
+
+fn saved_table() -> List<u8> { read_file_bytes("table") else panic("there's no table") }
+
+test "a plane near the focus lets the sample meet a tighter bound" with scenarios {
+  with_tool(() => {
+    write_file("lens.csv", sample)
+    stdout = """
+      Stored 7 of 7 positions.
+      Plane: 70
+      Worst errors in the table:
+        determinant 0.00029 at 35mm (slot 2), bound 0.001
+        back focus  0.00205 at 24mm (slot 0), bound 0.005
+
+      """
+    expect run_command("{tight} --plane 70") == CommandResult { stdout }
+    expect saved_table().size == 58 and saved_table()[56..] == [0x60, 0x54]
+  })
+}
+
+test "the plane is rounded to 16 bits, but the move isn't rounded" with scenarios {
+  with_tool(() => {
+    stdout = """
+      Stored 1 of 1 position.
+      Plane: 70
+      Worst errors in the table:
+        determinant 0.0000754 at 50mm (slot 0), bound 0.0001
+        back focus  5.9e-15 at 50mm (slot 0), bound 1e-14
+
+      """
+    expect run_on("50mm,1.4,20,-0.02,0.4285714285714286", "0.0001", "1e-14", "--plane 70.03125")
+      == CommandResult { stdout }
+  })
+}
+
+test "the limit on entries applies to the moved ones" with scenarios {
+  with_tool(() => {
+    rows = """
+      in,1,66000,-0.25,2
+      out,1,65000,-0.25,-1
+      afocal,2,10,0,0.5
+      """
+    stdout = """
+      Stored 2 of 3 positions.
+      Plane: -1000
+      FAILED out (slot 1): an entry is outside -65504 to 65504
+      Worst errors in the table:
+        determinant 0 at in (slot 0), bound 0
+        back focus  0 at in (slot 0), bound 0
+
+      """
+    expect run_on(rows, "0", "0", "--plane -1000") == CommandResult { exit_code: 1, stdout }
+  })
+}
+
+test "a plane of zero is +0, and changes no slot" with scenarios {
+  with_tool(() => {
+    result = run_command("{tight} --plane {each("0", "-0", "-1e-30")}")
+    expect result.stdout.starts_with("Stored 2 of 3 positions.\nPlane: 0\nFAILED middle")
+    expect saved_table() == concat([wide, failed, tele, [u8(0), 0]])
+  })
+}
+
+test "the plane is there even if every position fails" with scenarios {
+  with_tool(() => {
+    stdout = """
+      Stored 0 of 1 position.
+      Plane: -65504
+      FAILED huge (slot 0): an entry is outside -65504 to 65504
+
+      """
+    expect run_on("huge,1e308,1e308,-1e308,1e308", "1", "1", "--plane -65504")
+      == CommandResult { exit_code: 1, stdout }
+    expect saved_table() == concat([failed, [u8(0xff), 0xfb]])
+  })
+}
+
+test "a plane that isn't a number in range is refused" with scenarios {
+  with_tool(() => {
+    bad = each("65505", "-65504.001", "1e999", "nan", "inf", "-inf", "70mm", "AUTO", "")
+    result = run_command("{loose} --plane {bad}")
+    expect result.exit_code == 2 and result.stdout == ""
+    expect result.stderr.lines()[0].contains("--plane")
+    expect read_file("table") == "old"
+  })
+}
+
 fn refused(message: Str) -> CommandResult {
   CommandResult { exit_code: 2, stderr: "zoomtable: {message}\n" }
 }

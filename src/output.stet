@@ -1,4 +1,5 @@
 // Works out all that a run gives the engineer: the table, the report and whether it's complete.
+import half { F16 }
 import ./accuracy { Errors }
 import ./calibration { Position }
 import ./moving { Moved }
@@ -8,11 +9,12 @@ import ./rounding { Outcome }
 
 pub data Output { table: List<u8>, report: Text, is_complete: Bool }
 
-// Rules 1 to 5, as the controller sees them. Each position's slot has a rounding of its matrix that
-// meets both bounds, or is marked because there's none.
+// Rules 1 to 5 and 11, as the controller sees them. Each position's slot has a rounding of its
+// matrix, moved to the table's own plane, that meets both bounds, or is marked because there's
+// none.
 pub spec fn is_right_table(table: [u8], positions: [Position], bounds: Errors) -> Bool {
-  table.size == 8 * positions.size and every slot, position in positions {
-    truth = unmoved(position)
+  table.size / 8 == positions.size and every slot, position in positions {
+    truth = Moved { original: position.matrix, plane: packing.plane_in(table) }
     if packing.is_marked(table, slot) {
       rounding.cannot_be_stored(truth, bounds)
     } else {
@@ -22,7 +24,16 @@ pub spec fn is_right_table(table: [u8], positions: [Position], bounds: Errors) -
   }
 }
 
-// Rules 5 and 6. The report lists each marked slot, and the errors it gives are this table's.
+// Nothing follows the slots but the plane, if one was asked for.
+pub spec fn has_right_plane(table: [u8], plane: F16?) -> Bool {
+  match plane {
+    none => table.size % 8 == 0
+    some(given) => packing.has_plane(table) and packing.plane_in(table) == given
+  }
+}
+
+// Rules 5 and 6. The report lists each marked slot, and the plane and the errors it gives are this
+// table's.
 pub spec fn is_right_report(
   text: [u8],
   table: [u8],
@@ -32,8 +43,9 @@ pub spec fn is_right_report(
   (every slot in 0..positions.size {
     if packing.is_marked(table, slot) { report.lists_failure(text, positions, slot) }
   })
+    and (not packing.has_plane(table) or report.gives_plane(text, packing.plane_in(table)))
     and any outcomes: List<Outcome> {
-      are_right(outcomes, positions, bounds)
+      are_right(outcomes, positions, packing.plane_in(table), bounds)
         and packing.is_table_of(table, outcomes)
         and report.gives_best_tries(text, positions, outcomes, bounds)
         and report.gives_worst(text, positions, outcomes, bounds)
@@ -44,29 +56,28 @@ pub spec fn has_no_mark(table: [u8]) -> Bool {
   every slot in 0..table.size / 8 { not packing.is_marked(table, slot) }
 }
 
-spec fn are_right(outcomes: [Outcome], positions: [Position], bounds: Errors) -> Bool {
+spec fn are_right(outcomes: [Outcome], positions: [Position], plane: F16, bounds: Errors) -> Bool {
   outcomes.size == positions.size and every slot, outcome in outcomes {
-    rounding.is_right(outcome, unmoved(positions[slot]), bounds)
+    rounding.is_right(outcome, Moved { original: positions[slot].matrix, plane }, bounds)
   }
 }
 
-fn unmoved(position: Position) -> Moved {
-  Moved { original: position.matrix, plane: moving.no_plane }
-}
-
-pub fn prepare(positions: [Position], bounds: Errors) -> Output {
+pub fn prepare(positions: [Position], bounds: Errors, plane: F16?) -> Output {
   claim is_right_table(result.table, positions, bounds)
+  claim has_right_plane(result.table, plane)
   claim is_right_report(result.report.bytes, result.table, positions, bounds)
   claim result.is_complete == has_no_mark(result.table)
 
-  outcomes = positions.map(position => rounding.choose(unmoved(position), bounds))
+  outcomes = positions.map(position => {
+    rounding.choose(Moved { original: position.matrix, plane: plane else moving.no_plane }, bounds)
+  })
 
   // A stored entry is finite, so it can't be taken for the mark of a failure.
-  table = packing.encode(outcomes)
+  table = packing.encode(outcomes, plane)
 
   Output {
     table,
-    report: report.text(positions, outcomes, bounds),
+    report: report.text(positions, outcomes, bounds, plane),
     is_complete: outcomes.all(outcome => outcome is :stored(_)),
   }
 }

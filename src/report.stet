@@ -1,9 +1,11 @@
 // Tells the engineer which positions failed, and what the worst errors are.
 part report_rules, proofs/report
 
+import half { F16 }
 import printf
 import ./accuracy { Errors, is_real }
 import ./calibration { Position }
+import ./neighbors
 import ./rounding { Outcome }
 
 data Measured { slot: Int, errors: Errors }
@@ -15,7 +17,7 @@ data Worst { determinant: Figure, back_focus: Figure }
 const in_table_heading = "Worst errors in the table:\n"
 const with_failures_heading = "Worst errors, counting failures:\n"
 
-pub fn text(positions: [Position], outcomes: [Outcome], bounds: Errors) -> Text {
+pub fn text(positions: [Position], outcomes: [Outcome], bounds: Errors, plane: F16?) -> Text {
   require positions.size == outcomes.size
   proved require every outcome in outcomes { has_real_errors(outcome) }
   claim every slot, outcome in outcomes {
@@ -24,10 +26,12 @@ pub fn text(positions: [Position], outcomes: [Outcome], bounds: Errors) -> Text 
 
   claim gives_best_tries(result.bytes, positions, outcomes, bounds)
   claim gives_worst(result.bytes, positions, outcomes, bounds)
+  claim if plane is some(distance) { gives_plane(result.bytes, distance) }
 
   stored_count = outcomes.count(outcome => outcome is :stored(_))
   total = outcomes.size.with_noun("position", "positions")
-  summary = "Stored {stored_count.with_commas()} of {total}.\n"
+  var summary = "Stored {stored_count.with_commas()} of {total}.\n"
+  if plane is some(distance) { summary.add("Plane: {numeral(neighbors.widen(distance))}\n") }
   failures = failure_lines(positions, outcomes, bounds)
   worst = worst_errors(positions, outcomes, bounds)
   proof worst_stays(summary.bytes + failures.bytes, worst.bytes, positions, outcomes, bounds)

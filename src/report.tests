@@ -1,4 +1,3 @@
-import half { F16 }
 import ./optics { Matrix }
 import ./rounding { Rounding }
 
@@ -11,7 +10,7 @@ fn stored(determinant: F64, back_focus: F64) -> Outcome {
 
 fn report_of(outcomes: [Outcome]) -> Text {
   positions = List.filled_by(outcomes.size, i => Position { name: "p{i}", matrix: identity })
-  text(positions, outcomes, Errors { determinant: 0.5, back_focus: 4.0 })
+  text(positions, outcomes, Errors { determinant: 0.5, back_focus: 4.0 }, none)
 }
 
 test "each property has its own worst position, and a tie goes to the first" {
@@ -58,7 +57,7 @@ test "each error is shortened against its own bound, in every line" {
   ]
 
   positions = List.filled_by(3, i => Position { name: "p{i}", matrix: identity })
-  expect text(positions, outcomes, bounds) == """
+  expect text(positions, outcomes, bounds, none) == """
     Stored 1 of 3 positions.
     FAILED p0 (slot 0): no rounding meets both bounds (best try: determinant 0.12345, back focus 7.01)
     FAILED p1 (slot 1): no rounding meets both bounds (best try: determinant 0.201, back focus 6.7891)

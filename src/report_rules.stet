@@ -6,6 +6,11 @@ pub spec fn lists_failure(report: [u8], positions: [Position], slot: Int) -> Boo
   has_piece(report, failure_start(positions, slot))
 }
 
+// The report has a line that gives this plane in full.
+pub spec fn gives_plane(report: [u8], plane: F16) -> Bool {
+  has_piece(report, "Plane: ".bytes + numeral(neighbors.widen(plane)).bytes + "\n".bytes)
+}
+
 // Rule 6: if anything is stored, the report gives worst errors that no stored position's exceed.
 // If any position missed its bounds, it gives worst errors that no position's exceed.
 pub spec fn gives_worst(
