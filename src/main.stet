@@ -1,22 +1,21 @@
-// zoomtable FILE --out TABLE --det-bound ERROR --focus-bound ERROR [--plane Z]
+// zoomtable FILE --out TABLE --det-bound ERROR --focus-bound ERROR [--plane Z|auto]
 import cli
 import io
 import system
 import ./accuracy { Errors }
 import ./calibration
 import ./output
-import ./planes
+import ./planes { Request }
 
 type Bound = F64 where 0.0 <= it <= F64.max_value(), "has to be a finite number, 0 or more"
-type Distance = F64 where -65_504.0 <= it <= 65_504.0, "has to be a number from -65504 to 65504"
 
 // Packs a zoom lens's ray matrices into a table of 16-bit floats.
 data Options {
-  file: cli.File,      // a CSV file with the columns position, a, b, c and d
-  out: cli.File,       // where to write the table
-  det_bound: Bound,    // the largest error allowed in a determinant
+  file: cli.File,  // a CSV file with the columns position, a, b, c and d
+  out: cli.File,  // where to write the table
+  det_bound: Bound,  // the largest error allowed in a determinant
   focus_bound: Bound,  // the largest error allowed in a back-focus distance, in FILE's unit
-  plane: Distance?,    // measure the matrices from this far behind the lens
+  plane: Request?,  // measure from a plane this far behind the lens, or say auto to have one chosen
 }
 
 Options is cli.Cli {
@@ -53,7 +52,7 @@ claim before io.save(_, table, _) {
         file == options.file.path()
           and parsed == text
           and output.is_right_table(table, positions, bounds_in(options))
-          and output.has_right_plane(table, options.plane.map(planes.nearest))
+          and output.has_right_plane(table, options.plane, positions, bounds_in(options))
       }
     }
   }
@@ -81,7 +80,7 @@ fn run(options: Options) -> Bool {
   check_destination(out, file) catch io.Error(e) { fail Failure.write_failed("{e}") }
 
   bounds = Errors { determinant: options.det_bound, back_focus: options.focus_bound }
-  prepared = output.prepare(positions, bounds, options.plane.map(planes.nearest))
+  prepared = output.prepare(positions, bounds, options.plane)
 
   io.save(out, prepared.table) catch e { fail Failure.write_failed("{e}") }
   io.write_stdout(prepared.report) catch e {

@@ -4,6 +4,7 @@ import ./accuracy { Errors }
 import ./calibration { Position }
 import ./moving { Moved }
 import ./packing
+import ./planes { Request }
 import ./report
 import ./rounding { Outcome }
 
@@ -25,10 +26,16 @@ pub spec fn is_right_table(table: [u8], positions: [Position], bounds: Errors) -
 }
 
 // Nothing follows the slots but the plane, if one was asked for.
-pub spec fn has_right_plane(table: [u8], plane: F16?) -> Bool {
-  match plane {
+pub spec fn has_right_plane(
+  table: [u8],
+  request: Request?,
+  positions: [Position],
+  bounds: Errors,
+) -> Bool {
+  match request {
     none => table.size % 8 == 0
-    some(given) => packing.has_plane(table) and packing.plane_in(table) == given
+    some(asked) => packing.has_plane(table)
+      and planes.is_answer_to(asked, packing.plane_in(table), positions, bounds)
   }
 }
 
@@ -62,12 +69,13 @@ spec fn are_right(outcomes: [Outcome], positions: [Position], plane: F16, bounds
   }
 }
 
-pub fn prepare(positions: [Position], bounds: Errors, plane: F16?) -> Output {
+pub fn prepare(positions: [Position], bounds: Errors, request: Request?) -> Output {
   claim is_right_table(result.table, positions, bounds)
-  claim has_right_plane(result.table, plane)
+  claim has_right_plane(result.table, request, positions, bounds)
   claim is_right_report(result.report.bytes, result.table, positions, bounds)
   claim result.is_complete == has_no_mark(result.table)
 
+  plane = request.map(asked => planes.settle(asked, positions, bounds))
   outcomes = positions.map(position => {
     rounding.choose(Moved { original: position.matrix, plane: plane else moving.no_plane }, bounds)
   })

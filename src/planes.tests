@@ -1,3 +1,5 @@
+import ./optics { Matrix }
+
 fn nearest_bits(distance: F64) -> u16 { nearest(distance).bits() }
 
 test nearest_bits {
@@ -11,4 +13,47 @@ test nearest_bits {
   -0.0              => 0
   -2.9e-8           => 0
   -3e-8             => 0x8001
+}
+
+// Rule 13 rests on this. The report writes a plane as a Request does.
+test "every plane reads back from its text" {
+  for bits in 0..=0xffff {
+    plane = F16.from_bits(u16(bits))
+    if widen(plane).is_finite() and bits != 0x8000 {
+      expect Request.read("{Request.given(plane)}") == :given(plane)
+    }
+  }
+}
+
+fn position(a: F64, c: F64) -> Position {
+  Position { name: "", matrix: Matrix { a, b: 0.0, c, d: 0.0 } }
+}
+
+fn planes_for(distances: [F64]) -> List<F64> {
+  candidates(distances.map(distance => position(distance, -1.0))).map(widen)
+}
+
+test "ties go to the plane nearest the rounded middle, and then to the lower" {
+  expect planes_for([80.0, 40.0, 50.0]) == [60.0, 50.0, 40.0, 80.0, 0.0]
+
+  // The middle is 2049, which rounds to 2048. So 2046 is as near as 2050.
+  expect planes_for([2050.0, 2046.0, 2052.0]) == [2048.0, 2046.0, 2050.0, 2052.0, 0.0]
+}
+
+test "seventeen distances are taken at even places, counting repeats" {
+  // With 25 distances, place k is 1.5k, rounded down.
+  expect planes_for(List.filled_by(25, i => F64(100 + i))).sorted_by(plane => plane)
+    == [0.0] + List.filled_by(17, k => F64(100 + 3 * k / 2))
+  expect planes_for(List.filled(32, 10.0) + [12.0, 30.0]) == [20.0, 10.0, 30.0, 0.0]
+}
+
+test "a focus that's missing or too far away is left out" {
+  no_distance = [
+    position(1.0, 0.0),
+    position(0.0, -0.0),
+    position(65_504.5, 1.0),
+    position(1e300, 1e-300),
+  ]
+  expect candidates(no_distance) == [no_plane]
+  expect candidates(no_distance + [position(65_504.0, 1.0)]).map(widen) == [-65_504.0, 0.0]
 }
