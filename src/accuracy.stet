@@ -96,7 +96,9 @@ fn back_focus_error(truth: Moved, stored: Matrix<F16>) -> F64 {
 
   // The difference between P - A/C and -a/c, over a common denominator.
   var difference = product(a, stored_c).minus(product(stored_a, c))
-  shift = floats.f16_product(truth.plane, stored.c)
-  if not shift.is_zero() { difference = difference.plus(product(shift, c)) }
+  if truth.plane != moving.no_plane {
+    difference = difference.plus(product(floats.f16_product(truth.plane, stored.c), c))
+  }
+
   exact.ratio_rounded_up(difference, product(c, stored_c))
 }

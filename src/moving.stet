@@ -47,10 +47,10 @@ pub fn Moved.estimate(self) -> Estimate {
 fn moved_entry(height: F64, plane: F16, angle: F64) -> (F64, F64) {
   claim stands_for(result.0, moved_value(height, plane, angle))
 
-  distance = floats.split_f16(plane)
-  if distance.is_zero() or angle == 0.0 { return (height, 0.0) }
+  if plane == no_plane or angle == 0.0 { return (height, 0.0) }
 
-  sum = exact.from_float(height).plus(exact.product(distance, floats.split_f64(angle)))
+  shift = exact.product(floats.split_f16(plane), floats.split_f64(angle))
+  sum = exact.from_float(height).plus(shift)
   near = sum.rounded_to_odd()
   (near, sum.minus(exact.from_float(near)).rounded_to_odd())
 }

@@ -59,18 +59,39 @@ pub fn settle(request: Request, positions: [Position], bounds: Errors) -> F16 {
   claim is_answer_to(request, result, positions, bounds)
 
   match request {
-    :auto => candidates(positions).min_by(plane => failure_count(positions, plane, bounds))
-      else panic("0 is always considered")
+    :auto => best_plane(positions, bounds)
     :given(plane) => plane
   }
 }
 
-fn failure_count(positions: [Position], plane: F16, bounds: Errors) -> Int {
-  claim result == unstorable_count(positions, plane, bounds)
+fn best_plane(positions: [Position], bounds: Errors) -> F16 {
+  claim unstorable_count(positions, result, bounds) <= unstorable_count(positions, no_plane, bounds)
 
-  positions.count(position => {
-    rounding.choose(Moved { original: position.matrix, plane }, bounds) is not :stored(_)
-  })
+  var best = no_plane, fewest = positions.size + 1
+  for plane in candidates(positions) {
+    failures = failure_count(positions, plane, bounds, fewest)
+    if failures < fewest {
+      best = plane
+      fewest = failures
+    }
+  }
+
+  best
+}
+
+// Stops counting at the limit, since a plane with that many can't win.
+fn failure_count(positions: [Position], plane: F16, bounds: Errors, limit: Int) -> Int {
+  require limit >= 0
+  claim result == min(unstorable_count(positions, plane, bounds), limit)
+
+  var count = 0
+  for position in positions {
+    if count == limit { break }
+    outcome = rounding.choose(Moved { original: position.matrix, plane }, bounds)
+    if outcome is not :stored(_) { count += 1 }
+  }
+
+  count
 }
 
 // Returns the planes that `auto` considers, in the order in which they win a tie.

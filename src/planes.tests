@@ -1,3 +1,4 @@
+import random
 import ./optics { Matrix }
 
 fn nearest_bits(distance: F64) -> u16 { nearest(distance).bits() }
@@ -56,4 +57,19 @@ test "a focus that's missing or too far away is left out" {
   ]
   expect candidates(no_distance) == [no_plane]
   expect candidates(no_distance + [position(65_504.0, 1.0)]).map(widen) == [-65_504.0, 0.0]
+}
+
+test "the plane is the first with the most stored, if every count is made in full" (seed: u32) {
+  var rng = random.new(seed)
+  positions =
+    List.filled_by(1 + rng.below(12), _ => position(2.0 * rng.float(), -0.01 - 0.03 * rng.float()))
+  bounds = Errors { determinant: 1.0, back_focus: each(0.0, 0.001, 0.01) }
+  stored_counts = candidates(positions).map(plane => {
+    positions.count(
+      each => rounding.choose(Moved { original: each.matrix, plane }, bounds) is :stored(_)
+    )
+  })
+
+  most = stored_counts.max() else panic("0 is always considered")
+  expect candidates(positions).find(best_plane(positions, bounds)) == stored_counts.find(most)
 }

@@ -5,6 +5,7 @@
 // If none is good enough, the best try is picked by the measurements alone.
 part proofs/rounding
 
+import arrays
 import half { F16 }
 import ./accuracy { Errors, is_real }
 import ./floats { f16_value, one }
@@ -143,7 +144,11 @@ fn ranked_ways(truth: Estimate, choices: Matrix<Neighbors>, bounds: Errors) -> [
 
   sensitivity = optics.sensitivity(truth.near)
   var ways: [Way; 16] = [0, 1, 2, 3, 4, 5, 6, 7, 8, 9, 10, 11, 12, 13, 14, 15]
-  ways.sort_by(way => strain(predict(sensitivity, truth, rounded(choices, way)), bounds))
+
+  // The sort would work a key out again for each comparison.
+  strains =
+    arrays.map(ways, way => strain(predict(sensitivity, truth, rounded(choices, way)), bounds))
+  ways.sort_by(way => strains[way])
   ways
 }
 
