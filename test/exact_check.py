@@ -45,11 +45,38 @@ def meets(found, bounds):
     return found[0] <= bounds[0] and found[1] <= bounds[1]
 
 
-def run(lens, bounds):
+def moved(matrix, plane):
+    a, b, c, d = map(Fraction, matrix)
+    return a + Fraction(plane) * c, b + Fraction(plane) * d, c, d
+
+
+def to_half(distance):
+    return struct.unpack("<e", struct.pack("<e", distance))[0] + 0.0
+
+
+def auto_plane(lens, bounds):
+    """The plane that README.md says is chosen, found by trying every rounding at every candidate."""
+    distances = sorted(-a / c for a, _, c, _ in lens if c != 0 and abs(a / c) <= 65504)
+    if not distances:
+        return 0.0
+    middle = to_half((distances[0] + distances[-1]) / 2)
+    places = [k * (len(distances) - 1) // 16 for k in range(17)]
+
+    def rank(plane):
+        truths = [moved(matrix, plane) for matrix in lens]
+        stored = sum(any(meets(errors(t, m), bounds) for m in roundings(t)) for t in truths)
+        return -stored, abs(plane - middle), plane
+
+    return min({0.0, middle, *(to_half(distances[place]) for place in places)}, key=rank)
+
+
+def run(lens, bounds, plane=None):
     with open("lens.csv", "w") as file:
         file.write("position,a,b,c,d\n")
         file.writelines(f"p{i},{a!r},{b!r},{c!r},{d!r}\n" for i, (a, b, c, d) in enumerate(lens))
     options = ["-o", "table", "--det-bound", repr(bounds[0]), "--focus-bound", repr(bounds[1])]
+    if plane is not None:
+        options += ["--plane", str(plane)]
     done = subprocess.run([os.environ["PROGRAM"], "lens.csv", *options], capture_output=True, text=True)
     assert done.stderr == "", done.stderr
     with open("table", "rb") as file:
@@ -92,10 +119,27 @@ def is_shown_as(error, shown, bound):
     return error <= shown and is_near and (shown <= bound) == (error <= bound)
 
 
-def check(lens, bounds, every=1):
+def check_as_controller(table, lens, bounds, every):
+    """Finds each back focus from the table's bytes alone, and compares it with the file's."""
+    plane = Fraction(struct.unpack("<e", table[-2:])[0])
+    for i in range(0, len(lens), every):
+        stored_a, _, stored_c, _ = struct.unpack_from("<4e", table, 8 * i)
+        _, true_focus = properties(lens[i])
+        if not math.isnan(stored_a) and true_focus is not None:
+            assert abs(plane - Fraction(stored_a) / Fraction(stored_c) - true_focus) <= bounds[1]
+
+
+def check(lens, bounds, every=1, plane=None):
     """Checks one run, or just every so many of its positions. Returns how many failed."""
-    code, report, table = run(lens, bounds)
-    assert len(table) == 8 * len(lens)
+    code, report, table = run(lens, bounds, plane)
+    if plane is None:
+        assert len(table) == 8 * len(lens) and "Plane" not in report
+    else:
+        assert table[8 * len(lens) :] == struct.pack("<e", to_half(plane))
+        assert float(report.splitlines()[1].removeprefix("Plane: ")) == to_half(plane)
+        check_as_controller(table, lens, bounds, every)
+        lens = [moved(matrix, to_half(plane)) for matrix in lens]
+
     failed = [i for i in range(len(lens)) if table[8 * i : 8 * i + 8] == FAILED_SLOT]
     assert re.findall(r"^FAILED (p\d+) ", report, re.M) == [f"p{i}" for i in failed]
     assert report.startswith(f"Stored {len(lens) - len(failed):,} of {len(lens):,} ")
@@ -135,6 +179,14 @@ def check(lens, bounds, every=1):
     return len(failed)
 
 
+def check_auto(lens, bounds):
+    code, report, table = run(lens, bounds, "auto")
+    printed = report.splitlines()[1].removeprefix("Plane: ")
+    assert float(printed) == auto_plane(lens, bounds), (lens, bounds)
+    assert run(lens, bounds, printed) == (code, report, table)
+    assert check(lens, bounds, plane=float(printed)) <= check(lens, bounds)
+
+
 def zoom(count):
     """A 24 to 70 mm zoom of two thin lenses, whose focal lengths are -50 and 35."""
     lens = []
@@ -150,6 +202,34 @@ def odd_entry(rng):
     half = rng.choice(HALVES)
     odd = [0.0, -0.0, half, math.nextafter(half, 0), 65504.0, x * 70000, x * 1e-5, x * 1e-7]
     return rng.choice(odd + [math.ldexp(x, -rng.randrange(1075))] + [x * 2, x * 100] * 4)
+
+
+def moves_onto(entry, plane, rng):
+    """A matrix whose a and b move to the entry, but for what's lost in writing them as floats."""
+    c, d = odd_entry(rng), odd_entry(rng)
+    return entry - plane * c, entry - plane * d, c, d
+
+
+def check_planes(rng):
+    assert check(zoom(256), (0.001, 0.01)) == 256 - 138
+    assert check(zoom(256), (0.001, 0.01), plane=68) == 0
+
+    for plane in [-0.0, 68.03, -1000, 6e-8, 0.3, 65504]:
+        odd = [tuple(odd_entry(rng) for _ in range(4)) for _ in range(100)]
+        targets = [0.0, 65504.0, -65504.0] * 10 + rng.sample(HALVES, 70)
+        odd += [moves_onto(entry, to_half(plane), rng) for entry in targets]
+        for bounds in [(0.0, 0.0), (1e-6, 1e-3), (1.7e308, 1.7e308)]:
+            check(odd, bounds, plane=plane)
+
+    check_auto(zoom(40), (0.0003, 0.003))
+    for _ in range(40):
+        lens = rng.sample(zoom(50), rng.randrange(6))
+        lens += [tuple(odd_entry(rng) for _ in range(4)) for _ in range(rng.randrange(1, 6))]
+        check_auto(lens, (rng.choice([0.0003, 0.01, 100.0]), rng.choice([0.0, 0.002, 0.05])))
+
+    large, bounds = zoom(65536), (0.001, 0.01)
+    assert check(large, bounds, every=97, plane=67.875) == 0
+    assert run(large, bounds, "auto") == run(large, bounds, 67.875)
 
 
 def main():
@@ -177,6 +257,8 @@ def main():
 
     # Far more positions than a small controller could hold.
     assert 0 < check(zoom(65536), (0.0002, 0.01), every=97) < 65536
+
+    check_planes(rng)
 
 
 main()
