@@ -100,5 +100,9 @@ fn back_focus_error(truth: Moved, stored: Matrix<F16>) -> F64 {
     difference = difference.plus(product(floats.f16_product(truth.plane, stored.c), c))
   }
 
+  prove difference.value() * one()
+    == f16_value(truth.plane) * stored_c.value() * c.value()
+      + (a.value() * stored_c.value() - stored_a.value() * c.value()) * one()
+  proof exact.scaling_keeps_ratio(difference.value(), c.value() * stored_c.value())
   exact.ratio_rounded_up(difference, product(c, stored_c))
 }

@@ -30,6 +30,7 @@ fn signed_mantissa(x: Parts) -> Integer {
 }
 
 pub fn from_float(x: F64) -> Exact {
+  require x.is_finite()
   claim result.value() == f64_value(x) * one()
 
   product(floats.split_f64(x), floats.one_in_parts())
@@ -76,7 +77,19 @@ pub fn Exact.rounded_to_odd(self) -> F64 {
   above = bits_rounded_up(@mantissa.magnitude, @exponent, Nat.from_u64(1), floats.unit_bits)
   sign: u64 = if @mantissa.negative { 1 << 63 } else { 0 }
   outer = F64.from_bits(sign + u64(above))
-  if above % 2 == 1 or @equals(outer) { outer } else { F64.from_bits(sign + u64(above - 1)) }
+  spec size = max(@value(), -@value())
+  prove size == @mantissa.magnitude.value() * power(2, @exponent)
+  prove is_least(above, size, one())
+  prove @mantissa.negative == (@value() < 0)
+  if above == 0 or @equals(outer) {
+    prove @value() == f64_value(outer) * one()
+    proof stands_for_itself(outer)
+    return outer
+  }
+
+  odd = if above % 2 == 1 { above } else { above - 1 }
+  proof odd_stands_for(F64.from_bits(sign + u64(odd)), above, @value())
+  F64.from_bits(sign + u64(odd))
 }
 
 fn Exact.equals(self, x: F64) -> Bool {

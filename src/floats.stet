@@ -108,6 +108,13 @@ pub fn f16_product(x: F16, y: F16) -> Parts {
   claim result.value() * one() == f16_value(x) * f16_value(y)
 
   (first, second) = (split_f16(x), split_f16(y))
+  proof big.exponents_add(2, first.exponent, second.exponent)
+  proof big.exponents_add(2, first.exponent + second.exponent - unit_bits, unit_bits)
+  prove power(2, first.exponent + second.exponent - unit_bits) * one()
+    == power(2, first.exponent) * power(2, second.exponent)
+  prove first.mantissa * second.mantissa * power(2, first.exponent + second.exponent - unit_bits)
+      * one()
+    == first.size() * second.size()
   Parts {
     is_negative: first.is_negative != second.is_negative,
     mantissa: first.mantissa * second.mantissa,
@@ -143,4 +150,46 @@ pub proof fn f16_order(a: Int, b: Int) {
   claim (f16_size(a) < f16_size(b)) == (a < b) and (f16_size(a) > f16_size(b)) == (a > b)
 
   magnitude_grows(min(a, b), max(a, b), f16_steps)
+}
+
+// The bits of the F64 that has this F16's size, once both have lost their signs.
+pub spec fn widened_bits(x: F16) -> Int {
+  opaque
+  bits = x.bits() % (1 << 15)
+  exponent = max(bits / f16_steps - 1, 0)
+  normalized(2 * (bits - exponent * f16_steps), exponent + f16_scale - 1)
+}
+
+// Every F16 is also a finite F64, whose last bit is 0.
+pub proof fn widening_is_exact(x: F16) {
+  claim 0 <= widened_bits(x) < f64_infinity and widened_bits(x) % 2 == 0
+  claim f16_value(x) == f64_size(widened_bits(x)) or f16_value(x) == -f64_size(widened_bits(x))
+
+  bits = x.bits() % (1 << 15)
+  exponent = max(bits / f16_steps - 1, 0)
+  mantissa = bits - exponent * f16_steps
+  magnitude_of_parts(mantissa, exponent, f16_steps)
+  big.exponents_add(2, exponent, f16_scale)
+  normalizing_is_exact(2 * mantissa, exponent + f16_scale - 1)
+  prove f64_size(widened_bits(x)) == f16_size(bits)
+}
+
+// The bits of the F64 whose size is mantissa * 2^exponent units.
+spec fn normalized(mantissa: Int, exponent: Int) -> Int {
+  if exponent <= 0 or mantissa >= f64_steps { return exponent * f64_steps + mantissa }
+  normalized(2 * mantissa, exponent - 1)
+}
+
+proof fn normalizing_is_exact(mantissa: Int, exponent: Int) {
+  require 0 <= mantissa < 2 * f64_steps, mantissa % 2 == 0, exponent >= 0
+  decreases exponent
+  claim f64_size(normalized(mantissa, exponent)) == mantissa * power(2, exponent)
+  claim 0 <= normalized(mantissa, exponent) < (exponent + 2) * f64_steps
+  claim normalized(mantissa, exponent) % 2 == 0
+
+  if exponent == 0 or mantissa >= f64_steps {
+    magnitude_of_parts(mantissa, exponent, f64_steps)
+  } else {
+    normalizing_is_exact(2 * mantissa, exponent - 1)
+  }
 }

@@ -68,7 +68,16 @@ fn best_plane(positions: [Position], bounds: Errors) -> F16 {
   claim unstorable_count(positions, result, bounds) <= unstorable_count(positions, no_plane, bounds)
 
   var best = no_plane, fewest = positions.size + 1
-  for plane in candidates(positions) {
+  planes = candidates(positions)
+  for at, plane in planes {
+    invariant if at == 0 {
+      fewest == positions.size + 1
+    } else {
+      fewest == unstorable_count(positions, best, bounds)
+    }
+
+    invariant every tried in planes[..at] { fewest <= unstorable_count(positions, tried, bounds) }
+
     failures = failure_count(positions, plane, bounds, fewest)
     if failures < fewest {
       best = plane

@@ -80,9 +80,13 @@ pub fn choose(truth: Moved, bounds: Errors) -> Outcome {
   claim (result is :out_of_range) == not is_in_range(truth)
 
   estimate = truth.estimate()
+  proof near_is_in_range(estimate.near, truth)
   if not estimate.near.entries().all(neighbors.is_in_range) { return :out_of_range }
 
   choices = estimate.near.map(neighbors.around)
+  prove are_around(choices, truth)
+  prove is_in_range(truth)
+  prove every way: Way { is_rounding_of(rounded(choices, way), truth) }
   ways = ranked_ways(estimate, choices, bounds)
   var tries = List<Errors>()
   for at, way in ways {

@@ -69,3 +69,50 @@ proof fn compares_as_ratio(x: F64, bits: Int, dividend: Int, divisor: Int, bound
     floats.magnitude_grows(size, bits - 1, f64_steps)
   }
 }
+
+pub proof fn stands_for_itself(x: F64) { claim stands_for(x, f64_value(x) * one()) }
+
+// A 16-bit value has even bits as an F64, so it's beyond both of the floats around the number.
+proof fn odd_stands_for(x: F64, above: Int, number: Int) {
+  require above > 0, is_least(above, max(number, -number), one())
+  require above == f64_infinity or max(number, -number) != f64_size(above) * one()
+  require x.bits() == above - 1 + above % 2 + if number < 0 { 1 << 63 } else { 0 }
+  claim stands_for(x, number)
+
+  odd = above - 1 + above % 2
+  floats.magnitude_grows(0, odd, f64_steps)
+  floats.magnitude_grows(0, above - 1, f64_steps)
+  prove f64_value(x) == if number < 0 { -f64_size(odd) } else { f64_size(odd) }
+  prove every entry: F16 {
+    (f16_value(entry) < f64_value(x)) == (f16_value(entry) * one() < number)
+      and (f16_value(entry) > f64_value(x)) == (f16_value(entry) * one() > number)
+  } by {
+    floats.widening_is_exact(entry)
+    even_is_beyond(floats.widened_bits(entry), odd, above, max(number, -number))
+  }
+}
+
+proof fn even_is_beyond(even: Int, odd: Int, above: Int, size: Int) {
+  require 0 <= even < f64_infinity, even % 2 == 0
+  require above > 0, odd == above - 1 + above % 2, is_least(above, size, one())
+  require above == f64_infinity or size != f64_size(above) * one()
+  claim f64_size(even) >= 0
+  claim (f64_size(even) < f64_size(odd) and f64_size(even) * one() < size)
+    or (f64_size(even) > f64_size(odd) and f64_size(even) * one() > size)
+
+  floats.magnitude_grows(0, even, f64_steps)
+  if even < odd {
+    floats.magnitude_grows(even, odd, f64_steps)
+    floats.magnitude_grows(even, above - 1, f64_steps)
+  } else {
+    floats.magnitude_grows(odd, even, f64_steps)
+    floats.magnitude_grows(above, even, f64_steps)
+  }
+}
+
+pub proof fn scaling_keeps_ratio(dividend: Int, divisor: Int) {
+  claim every bound: F64 {
+    ratio_is_within(dividend * one(), divisor * one(), bound)
+      == ratio_is_within(dividend, divisor, bound)
+  }
+}

@@ -21,6 +21,25 @@ proof fn is_finite_bracket(x: F64, below: Int, above: Int) {
   floats.f16_order(below, 0x7bff)
 }
 
+// The ends of the range are 16-bit values, so a float is in it just when what it stands for is.
+pub proof fn same_range(x: F64, number: Int) {
+  require exact.stands_for(x, number)
+  claim is_in_range(x) == (max(number, -number) <= 65_504 * one() * one())
+
+  (high, low) = (F16.from_bits(0x7bff), F16.from_bits(0xfbff))
+  prove f16_value(high) == 65_504 * one() and f16_value(low) == -65_504 * one()
+  prove floats.f64_size(0x40ef_fc00_0000_0000) == 65_504 * one()
+  size = x.bits() % (1 << 63)
+  prove is_in_range(x) == (size <= 0x40ef_fc00_0000_0000)
+  floats.magnitude_grows(0, size, floats.f64_steps)
+  floats.magnitude_grows(
+    min(size, 0x40ef_fc00_0000_0000),
+    max(size, 0x40ef_fc00_0000_0000),
+    floats.f64_steps,
+  )
+  prove is_in_range(x) == (f16_value(low) <= f64_value(x) <= f16_value(high))
+}
+
 // F16s of one sign are in the order of their bits, so there's none inside a bracket.
 proof fn nothing_between(x: F64, below: Int, above: Int, inner: F16, outer: F16) {
   require is_bracket(below, above, size_of(x)), above < floats.f16_infinity

@@ -7,6 +7,20 @@ spec fn are_around(choices: Matrix<Neighbors>, truth: Moved) -> Bool {
     and choices.d.are_around(truth.d())
 }
 
+proof fn near_is_in_range(near: Matrix<F64>, truth: Moved) {
+  require moving.is_near(near, truth)
+  claim is_in_range(truth)
+    == (neighbors.is_in_range(near.a)
+      and neighbors.is_in_range(near.b)
+      and neighbors.is_in_range(near.c)
+      and neighbors.is_in_range(near.d))
+
+  neighbors.same_range(near.a, truth.a())
+  neighbors.same_range(near.b, truth.b())
+  neighbors.same_range(near.c, truth.c())
+  neighbors.same_range(near.d, truth.d())
+}
+
 // A rounding's bits may differ from those of its way, but only in the sign of a zero.
 proof fn no_other_rounding(truth: Moved, choices: Matrix<Neighbors>, bounds: Errors) {
   require are_around(choices, truth)
