@@ -83,7 +83,6 @@ pub fn Exact.rounded_to_odd(self) -> F64 {
   prove @mantissa.negative == (@value() < 0)
   if above == 0 or @equals(outer) {
     prove @value() == f64_value(outer) * one()
-    proof stands_for_itself(outer)
     return outer
   }
 

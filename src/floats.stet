@@ -112,9 +112,6 @@ pub fn f16_product(x: F16, y: F16) -> Parts {
   proof big.exponents_add(2, first.exponent + second.exponent - unit_bits, unit_bits)
   prove power(2, first.exponent + second.exponent - unit_bits) * one()
     == power(2, first.exponent) * power(2, second.exponent)
-  prove first.mantissa * second.mantissa * power(2, first.exponent + second.exponent - unit_bits)
-      * one()
-    == first.size() * second.size()
   Parts {
     is_negative: first.is_negative != second.is_negative,
     mantissa: first.mantissa * second.mantissa,
@@ -187,9 +184,5 @@ proof fn normalizing_is_exact(mantissa: Int, exponent: Int) {
   claim 0 <= normalized(mantissa, exponent) < (exponent + 2) * f64_steps
   claim normalized(mantissa, exponent) % 2 == 0
 
-  if exponent == 0 or mantissa >= f64_steps {
-    magnitude_of_parts(mantissa, exponent, f64_steps)
-  } else {
-    normalizing_is_exact(2 * mantissa, exponent - 1)
-  }
+  if exponent > 0 and mantissa < f64_steps { normalizing_is_exact(2 * mantissa, exponent - 1) }
 }

@@ -85,15 +85,15 @@ pub fn choose(truth: Moved, bounds: Errors) -> Outcome {
 
   choices = estimate.near.map(neighbors.around)
   prove are_around(choices, truth)
-  prove is_in_range(truth)
-  prove every way: Way { is_rounding_of(rounded(choices, way), truth) }
   ways = ranked_ways(estimate, choices, bounds)
   var tries = List<Errors>()
   for at, way in ways {
+    // None of the ways so far was good enough.
     invariant every tried in ways[..at] {
       not accuracy.meets(truth, rounded(choices, tried), bounds)
     }
 
+    // Their errors have been kept, for the best try.
     invariant are_measured(tries, truth, choices, ways[..at])
 
     matrix = rounded(choices, way)

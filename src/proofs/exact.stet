@@ -70,8 +70,6 @@ proof fn compares_as_ratio(x: F64, bits: Int, dividend: Int, divisor: Int, bound
   }
 }
 
-pub proof fn stands_for_itself(x: F64) { claim stands_for(x, f64_value(x) * one()) }
-
 // A 16-bit value has even bits as an F64, so it's beyond both of the floats around the number.
 proof fn odd_stands_for(x: F64, above: Int, number: Int) {
   require above > 0, is_least(above, max(number, -number), one())
@@ -80,9 +78,6 @@ proof fn odd_stands_for(x: F64, above: Int, number: Int) {
   claim stands_for(x, number)
 
   odd = above - 1 + above % 2
-  floats.magnitude_grows(0, odd, f64_steps)
-  floats.magnitude_grows(0, above - 1, f64_steps)
-  prove f64_value(x) == if number < 0 { -f64_size(odd) } else { f64_size(odd) }
   prove every entry: F16 {
     (f16_value(entry) < f64_value(x)) == (f16_value(entry) * one() < number)
       and (f16_value(entry) > f64_value(x)) == (f16_value(entry) * one() > number)
@@ -100,12 +95,9 @@ proof fn even_is_beyond(even: Int, odd: Int, above: Int, size: Int) {
   claim (f64_size(even) < f64_size(odd) and f64_size(even) * one() < size)
     or (f64_size(even) > f64_size(odd) and f64_size(even) * one() > size)
 
-  floats.magnitude_grows(0, even, f64_steps)
   if even < odd {
-    floats.magnitude_grows(even, odd, f64_steps)
     floats.magnitude_grows(even, above - 1, f64_steps)
   } else {
-    floats.magnitude_grows(odd, even, f64_steps)
     floats.magnitude_grows(above, even, f64_steps)
   }
 }

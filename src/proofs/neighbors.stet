@@ -28,10 +28,7 @@ pub proof fn same_range(x: F64, number: Int) {
 
   (high, low) = (F16.from_bits(0x7bff), F16.from_bits(0xfbff))
   prove f16_value(high) == 65_504 * one() and f16_value(low) == -65_504 * one()
-  prove floats.f64_size(0x40ef_fc00_0000_0000) == 65_504 * one()
   size = x.bits() % (1 << 63)
-  prove is_in_range(x) == (size <= 0x40ef_fc00_0000_0000)
-  floats.magnitude_grows(0, size, floats.f64_steps)
   floats.magnitude_grows(
     min(size, 0x40ef_fc00_0000_0000),
     max(size, 0x40ef_fc00_0000_0000),

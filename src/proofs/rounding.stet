@@ -15,6 +15,7 @@ proof fn near_is_in_range(near: Matrix<F64>, truth: Moved) {
       and neighbors.is_in_range(near.c)
       and neighbors.is_in_range(near.d))
 
+  // Each entry goes by itself.
   neighbors.same_range(near.a, truth.a())
   neighbors.same_range(near.b, truth.b())
   neighbors.same_range(near.c, truth.c())
