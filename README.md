@@ -49,20 +49,58 @@ back-focus error always beats an infinite one. After that:
 
 Here the errors are rounded up to 64-bit floats, and the shares are worked out in those.
 
+## Measuring from a plane
+
+A 16-bit entry keeps about three digits, so the further the focus is from where the matrices end,
+the larger its error. A plane helps when the back focus is the bound that fails, and the focus stays
+near one place as the lens zooms. The sample's runs from 52 to 84 mm. With a focus bound of 0.005,
+only 2 of its 7 positions can be stored without a plane, but all 7 can with one:
+
+    $ tmp/main examples/zoom.csv -o tmp/zoom.bin --det-bound 0.001 --focus-bound 0.005 --plane auto
+    Stored 7 of 7 positions.
+    Plane: 67.875
+    Worst errors in the table:
+      determinant 0.000287 at 50mm (slot 4), bound 0.001
+      back focus  0.00468 at 24mm (slot 0), bound 0.005
+
+**`--plane Z`** takes a distance behind the lens, in the file's unit, from -65504 to 65504. The
+plane, P, is the nearest 16-bit value. Each matrix is moved there exactly, to (a + Pc, b + Pd, c, d),
+which has the same determinant and a back focus that's P less. The moved matrix is then the true one
+for every rule here, including the limit of ±65,504 on entries. A plane can also make things worse,
+if it's far from the focus, or makes b so large that the determinant misses its bound.
+
+**`--plane auto`** tries 0, the middle of the positions' back focuses, and 17 of them, evenly spaced
+in sorted order. It leaves out any beyond ±65,504. The plane that stores the most positions wins. A
+tie goes to the one nearest the middle, and then to the lower. Giving the plane that it prints gives
+the same table and report. It takes about twice as long as giving a plane if everything fits at the
+middle, and up to 20 times as long if nothing fits anywhere.
+
+**The controller** finds P in the table's last two bytes, as a little-endian binary16. They follow
+the last slot whenever `--plane` is given, even if P is 0, so n positions take 8n + 2 bytes. The
+table above has 58, and ends in hex 3e 54. A table whose size is a multiple of 8 has no plane, so
+its P is 0. **The back focus is then P − A/C,** where A and C are a slot's stored entries. A
+controller that only works out −A/C would be off by P.
+
 ## What's proved
 
-The proofs start from the positions and the bounds as they were read, and end at the bytes that
-are saved and printed. They use the exact values that IEEE 754 gives to a float's bits, so nothing
-in them rounds. They take the claims of Stet's libraries as given, and don't rule out a panic.
+The proofs start from the positions, the bounds and the plane as they were read, and end at the
+bytes that are saved and printed. They use the exact values that IEEE 754 gives to a float's bits,
+so nothing in them rounds. They take the claims of Stet's libraries as given, and don't rule out a
+panic. If the table has a plane, the true entries are those moved to it.
 
 **The table**
 - Each position has its own slot, which holds either a matrix or four NaNs.
 - Each stored entry is finite, and no other 16-bit value lies between it and the true one. An entry
   that's a 16-bit value already keeps that value.
-- Each stored matrix's determinant and back-focus distance are within your bounds of the true ones.
+- Each stored matrix's determinant and back-focus distance are within your bounds of those in your
+  file. That back focus is P − A/C, taken from the table's bytes alone.
 - A slot has NaNs only if an entry is beyond ±65,504, or no rounding meets both bounds.
+- Two bytes follow the slots if you gave `--plane`, and none if you didn't. If you gave a number,
+  they're the 16-bit value that it was read as.
+- `auto` never stores fewer positions than a run without a plane.
 
 **The report**
+- If the table has a plane, it has a line that gives that plane.
 - It names every position whose slot has NaNs as failed.
 - If anything is stored, it gives worst errors that no stored position's exceed. If any position
   missed its bounds, it gives worst errors that no best try's exceed either.
@@ -87,17 +125,19 @@ in them rounds. They take the claims of Stet's libraries as given, and don't rul
 ## What's only tested
 
 - Reading the options and the CSV, including that every line after the header that isn't empty
-  becomes a position, in order.
+  becomes a position, in order, and that `--plane`'s number is rounded to the nearest 16-bit value.
+- Which plane `auto` chooses, beyond its being no worse than 0, and that giving the plane that it
+  printed gives the same table and report.
 - Which rounding is chosen when several meet the bounds: the sensitivities, the ranking and its
   ties. And which is a failure's best try, where one rounding has the better determinant and another
   the better back focus. Both are compared with plain models.
-- The rest of the report: its count, that no stored position is listed as failed, which position it
-  names as the worst, that its figures are close to the errors, how numbers are written, and the
-  reason that it gives for an entry beyond ±65,504.
+- The rest of the report: its count, that the plane's line is the second, that no stored position is
+  listed as failed, which position it names as the worst, that its figures are close to the errors,
+  how numbers are written, and the reason that it gives for an entry beyond ±65,504.
 - That a crash or a power loss leaves the old table or the new one. That needs a regular file,
   and for a power loss, a disk with a journal, which a FAT memory card doesn't have.
 - That the calibration file and the standard output are recognized by their other names, such as
   links.
 - That the proofs give bits the same values as the processor does. test/exact_check.py also checks
-  the built program's tables and reports against Python's exact fractions, on odd matrices and on
-  bounds within a bit of what can be achieved.
+  the built program's tables and reports against Python's exact fractions, on odd matrices and
+  planes, and on bounds within a bit of what can be achieved.

@@ -277,9 +277,11 @@ test "the plane is there even if every position fails" with scenarios {
   })
 }
 
-test "auto finds a plane for the sample" with scenarios {
+test "auto finds a plane for the sample, as README.md shows" with scenarios {
   with_tool(() => {
     write_file("lens.csv", sample)
+    expect run_command(tight).stdout.starts_with("Stored 2 of 7 positions.\n")
+
     stdout = """
       Stored 7 of 7 positions.
       Plane: 67.875
@@ -289,6 +291,7 @@ test "auto finds a plane for the sample" with scenarios {
 
       """
     expect run_command("{tight} --plane auto") == CommandResult { stdout }
+    expect saved_table()[56..] == [0x3e, 0x54]
   })
 }
 
