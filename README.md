@@ -64,10 +64,11 @@ only 2 of its 7 positions can be stored without a plane, but all 7 can with one:
       back focus  0.00468 at 24mm (slot 0), bound 0.005
 
 **`--plane Z`** takes a distance behind the lens, in the file's unit, from -65504 to 65504. The
-plane, P, is the nearest 16-bit value. Each matrix is moved there exactly, to (a + Pc, b + Pd, c, d),
-which has the same determinant and a back focus that's P less. The moved matrix is then the true one
-for every rule here, including the limit of ±65,504 on entries. A plane can also make things worse,
-if it's far from the focus, or makes b so large that the determinant misses its bound.
+plane, P, is the nearest 16-bit value. Each matrix is moved there exactly, to
+(a + Pc, b + Pd, c, d), which has the same determinant and a back focus that's P less. The moved
+matrix is then the true one for every rule here, including the limit of ±65,504 on entries. A plane
+can also make things worse, if it's far from the focus, or makes b so large that the determinant
+misses its bound.
 
 **`--plane auto`** tries 0, the middle of the positions' back focuses, and 17 of them, evenly spaced
 in sorted order. It leaves out any beyond ±65,504. The plane that stores the most positions wins. A

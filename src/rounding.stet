@@ -5,7 +5,6 @@
 // If none is good enough, the best try is picked by the measurements alone.
 part proofs/rounding
 
-import arrays
 import half { F16 }
 import ./accuracy { Errors, is_real }
 import ./floats { f16_value, one }
@@ -150,8 +149,11 @@ fn ranked_ways(truth: Estimate, choices: Matrix<Neighbors>, bounds: Errors) -> [
   var ways: [Way; 16] = [0, 1, 2, 3, 4, 5, 6, 7, 8, 9, 10, 11, 12, 13, 14, 15]
 
   // The sort would work a key out again for each comparison.
-  strains =
-    arrays.map(ways, way => strain(predict(sensitivity, truth, rounded(choices, way)), bounds))
+  var strains = [(0.0, 0.0); 16]
+  for way in ways {
+    strains[way] = strain(predict(sensitivity, truth, rounded(choices, way)), bounds)
+  }
+
   ways.sort_by(way => strains[way])
   ways
 }
