@@ -23,6 +23,9 @@ With a plane P, the true matrix is the file's, moved to (a + Pc, b + Pd, c, d) w
     within my bound of the back focus in my file.
 12. `auto` never stores fewer positions than a run without a plane.
 13. Giving the plane that `auto` printed gives the same table and the same report.
+14. A row of the list of errors says `stored` exactly when its slot holds a matrix.
+15. No figure in the list is less than the error that it stands for.
+16. A run that writes the list gives the same table and report as one without it.
 
 ## Other rules
 - A failed position keeps its slot, filled with NaNs. The rest of the table is written, and the exit
@@ -68,3 +71,11 @@ With a plane P, the true matrix is the file's, moved to (a + Pc, b + Pd, c, d) w
   for each k from 0 to 16. With no distances, P is 0.
 - Of those planes, the one that stores the most of the file's positions wins. A tie goes to the one
   nearest the rounded middle, and then to the lower.
+- `--errors` writes a CSV list with a row for each slot, whenever the exit code is 0 or 1. Its names
+  and figures are as the report would give them, so an infinite error is `Infinity`.
+- A name in the list is quoted only if it has a comma or a quote. Nothing else is escaped, even a
+  name that a spreadsheet would take for a formula.
+- The list is saved whole, before the table. If it can't be, the exit code is 3, the message names
+  `--errors`, the table isn't touched and there's no report. Exit code 2 leaves the list alone.
+- The list can't go to the calibration file, the table or the standard output, by any name, even if
+  the table isn't there yet. That stops the run with exit code 2. It may always go to /dev/null.
