@@ -70,10 +70,7 @@ fn missed_text(errors: Errors, bounds: Errors) -> Text {
     }
   }
 
-  best_try_text(Errors {
-    determinant: shown(errors.determinant, bounds.determinant),
-    back_focus: shown(errors.back_focus, bounds.back_focus),
-  })
+  best_try_text(shown_errors(errors, bounds))
 }
 
 fn best_try_text(figures: Errors) -> Text {
@@ -152,12 +149,23 @@ fn worst_line(label: Str, figure: Figure, positions: [Position], bound: F64) -> 
 }
 
 // A proof can't follow how a float is written, but knows that this gives one text for each.
-fn numeral(x: F64) -> Text { "{x}" }
+pub fn numeral(x: F64) -> Text { "{x}" }
 
 fn place(positions: [Position], slot: Int) -> Text {
   claim result.bytes == named(positions, slot)
 
-  "{printf.replace_control_chars(positions[slot].name)} (slot {slot})"
+  "{shown_name(positions[slot])} (slot {slot})"
+}
+
+pub fn shown_name(position: Position) -> Text { printf.replace_control_chars(position.name) }
+
+pub fn shown_errors(errors: Errors, bounds: Errors) -> Errors {
+  claim if is_real(errors) { are_fair(result, errors, bounds) }
+
+  Errors {
+    determinant: shown(errors.determinant, bounds.determinant),
+    back_focus: shown(errors.back_focus, bounds.back_focus),
+  }
 }
 
 // Shortens an error for printing, without understating it or moving it across its bound.
