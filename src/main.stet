@@ -1,9 +1,10 @@
-// zoomtable FILE --out TABLE --det-bound ERROR --focus-bound ERROR [--plane Z|auto]
+// zoomtable FILE --out TABLE --det-bound ERROR --focus-bound ERROR [--plane Z|auto] [--errors FILE]
 import cli
 import io
 import system
 import ./accuracy { Errors }
 import ./calibration
+import ./error_list
 import ./output
 import ./planes { Request }
 
@@ -16,6 +17,7 @@ data Options {
   det_bound: Bound,  // the largest error allowed in a determinant
   focus_bound: Bound,  // the largest error allowed in a back-focus distance, in FILE's unit
   plane: Request?,  // measure from a plane this far behind the lens, or say auto to have one chosen
+  errors: cli.File?,  // where to write a CSV list of each position's errors
 }
 
 Options is cli.Cli {
@@ -23,7 +25,8 @@ Options is cli.Cli {
   out as "-o --out TABLE",
   det_bound as "--det-bound ERROR",
   focus_bound as "--focus-bound ERROR",
-  plane as "--plane Z"
+  plane as "--plane Z",
+  errors as "--errors FILE"
 }
 
 // The ways that a run can stop early. Each one holds the message for the user.
@@ -82,7 +85,13 @@ fn run(options: Options) -> Bool {
   bounds = Errors { determinant: options.det_bound, back_focus: options.focus_bound }
   prepared = output.prepare(positions, bounds, options.plane)
 
-  io.save(out, prepared.table) catch e { fail Failure.write_failed("{e}") }
+  // The list goes first, so that the table is left alone if it can't be written.
+  if options.errors is some(errors) {
+    list = error_list.text(positions, prepared.outcomes, bounds)
+    save_list(errors.path(), list) catch e { fail Failure.write_failed("--errors: {e}") }
+  }
+
+  save_table(out, prepared.table) catch e { fail Failure.write_failed("{e}") }
   io.write_stdout(prepared.report) catch e {
     fail Failure.write_failed("the table was written, but the report was lost: {e}")
   }
@@ -102,6 +111,8 @@ fn check_destination(out: Path, file: Path) {
 }
 
 // These are functions so that the claims can name them.
+fn save_table(path: Path, table: [u8]) { io.save(path, table) }
+fn save_list(path: Path, list: [u8]) { io.save(path, list) }
 fn stdout_path() -> Path { "/dev/stdout" }
 fn null_path() -> Path { "/dev/null" }
 

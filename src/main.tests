@@ -1,7 +1,7 @@
 // These tests run the real main on a simulated machine.
 import server/scenarios {
-  CommandResult, check_all_or_nothing, check_concurrent, read_file, read_file_bytes, run_command,
-  start_command, write_file,
+  CommandResult, check_all_or_nothing, check_concurrent, read_file, read_file_bytes, remove_file,
+  run_command, start_command, write_file,
 }
 
 // The first position is stored exactly. In the second, a is 1 + 1/4096, which is a quarter of the
@@ -478,4 +478,153 @@ test "whatever fails, the table is the old one or the new one" with scenarios {
 
 test "two runs at once act as if one ran after the other" with scenarios {
   with_tool(() => check_concurrent(loose, tight))
+}
+
+const listing = "--errors errors.csv"
+
+test "the list has a row for each position, as README.md shows" with scenarios {
+  with_tool(() => {
+    rows = """
+      "50mm, near",1.4,20.0,-0.02,0.4285714285714286
+      35mm,1.7,35.0,-0.02857142857142857,0.0
+      tele,1,70000,0,1
+      """
+    stdout = """
+      Stored 1 of 3 positions.
+      FAILED 35mm (slot 1): no rounding meets both bounds (best try: determinant 0.00029, back focus 0.0105)
+      FAILED tele (slot 2): an entry is outside -65504 to 65504
+      Worst errors in the table:
+        determinant 0.000107 at 50mm, near (slot 0), bound 0.001
+        back focus  0.00458 at 50mm, near (slot 0), bound 0.01
+      Worst errors, counting failures:
+        determinant 0.00029 at 35mm (slot 1), bound 0.001
+        back focus  0.0105 at 35mm (slot 1), bound 0.01
+
+      """
+    expect run_on(rows, "0.001", "0.01", listing) == CommandResult { exit_code: 1, stdout }
+    expect read_file("errors.csv") == """
+      slot,position,status,determinant,back_focus
+      0,"50mm, near",stored,0.000107,0.00458
+      1,35mm,missed,0.00029,0.0105
+      2,tele,out of range,,
+
+      """
+  })
+}
+
+test "with a plane, the list gives the errors at that plane" with scenarios {
+  with_tool(() => {
+    write_file("lens.csv", sample)
+    stdout = """
+      Stored 7 of 7 positions.
+      Plane: 67.875
+      Worst errors in the table:
+        determinant 0.000287 at 50mm (slot 4), bound 0.001
+        back focus  0.00468 at 24mm (slot 0), bound 0.005
+
+      """
+    expect run_command("{tight} --plane auto {listing}") == CommandResult { stdout }
+
+    list = read_file("errors.csv") else panic("there's no list")
+    expect list.count("\n") == 8 and list.ends_with("\n6,70mm,stored,0.0000341,0.00314\n")
+  })
+}
+
+test "the list replaces an older one, and doubles a name's quote" with scenarios {
+  with_tool(() => {
+    write_file("errors.csv", "stale\n")
+    rows = """
+      "2"" stop",1,8,-0.03125,0.75
+      far,1,8,1e-9,1
+      """
+    stdout = """
+      Stored 1 of 2 positions.
+      FAILED far (slot 1): no rounding meets both bounds (best try: determinant 4.69e-7, back focus 984000000)
+      Worst errors in the table:
+        determinant 0 at 2" stop (slot 0), bound 0
+        back focus  0 at 2" stop (slot 0), bound 0
+      Worst errors, counting failures:
+        determinant 4.69e-7 at far (slot 1), bound 0
+        back focus  984000000 at far (slot 1), bound 0
+
+      """
+    expect run_on(rows, "0", "0", listing) == CommandResult { exit_code: 1, stdout }
+    expect read_file("errors.csv") == """
+      slot,position,status,determinant,back_focus
+      0,"2"" stop",stored,0,0
+      1,far,missed,4.69e-7,984000000
+
+      """
+  })
+}
+
+test "the list changes neither the table nor the report" with scenarios {
+  with_tool(() => {
+    command = "{each(loose, tight)} {each("", "--plane 30", "--plane auto")}"
+    without = run_command(command)
+    bytes = saved_table()
+    expect read_file("errors.csv") is none
+
+    write_file("table", "old")
+    expect run_command("{command} {listing}") == without
+    expect saved_table() == bytes
+  })
+}
+
+test "bad input leaves the old list alone" with scenarios {
+  with_tool(() => {
+    write_file("errors.csv", "stale\n")
+    expect run_on("wide,1,8,x,0.75", "0.001", "0.01", listing)
+      == refused("line 2: column c isn't a finite number")
+    expect run_command("lens.csv -o lens.csv --det-bound 1 --focus-bound 1 {listing}").exit_code
+      == 2
+    expect read_file("errors.csv") == "stale\n"
+  })
+}
+
+test "a list that can't be written leaves the table alone, with no report" with scenarios {
+  with_tool(() => {
+    if each(false, true) { remove_file("table") }
+    before = read_file("table")
+    stderr = "zoomtable: --errors: \"missing/errors.csv\": no such file or folder\n"
+    expect run_command("{loose} --errors missing/errors.csv")
+      == CommandResult { exit_code: 3, stderr }
+    expect read_file("table") == before
+  })
+}
+
+const tight_list = """
+  slot,position,status,determinant,back_focus
+  0,wide,stored,0,0
+  1,middle,missed,0.000245,0.00782
+  2,tele,stored,0,0
+
+  """
+
+test "whatever fails, the list is whole, and is never older than the table" with scenarios {
+  with_tool(() => {
+    write_file("errors.csv", "stale\n")
+    result = simulate(() => run_command("{tight} {listing}"))
+
+    is_list_new = read_file("errors.csv") != "stale\n"
+    is_table_new = read_file("table") != "old"
+    if is_list_new { expect read_file("errors.csv") == tight_list }
+    if is_table_new {
+      expect is_list_new and saved_table() == concat([wide, failed, tele])
+    }
+
+    if result.exit_code == 1 or result.stdout != "" { expect is_table_new }
+    if result.stderr.contains("errors.csv") {
+      expect result.exit_code == 3 and result.stderr.contains("--errors") and not is_table_new
+    }
+
+    if result.exit_code == 2 { expect not is_list_new }
+  })
+}
+
+test "two runs at once that share a list leave one run's list, whole" with scenarios {
+  with_tool(() => {
+    other = "lens.csv -o other --det-bound 0.001 --focus-bound 0.01"
+    check_concurrent("{tight} {listing}", "{other} {listing}")
+  })
 }

@@ -1,4 +1,4 @@
-// Works out all that a run gives the engineer: the table, the report and whether it's complete.
+// Works out what every run gives the engineer: the table, the report and whether it's complete.
 import half { F16 }
 import ./accuracy { Errors }
 import ./calibration { Position }
@@ -8,7 +8,7 @@ import ./planes { Request }
 import ./report
 import ./rounding { Outcome }
 
-pub data Output { table: List<u8>, report: Text, is_complete: Bool }
+pub data Output { table: List<u8>, report: Text, is_complete: Bool, outcomes: List<Outcome> }
 
 // Rules 1 to 5 and 11, as the controller sees them. Each position's slot has a rounding of its
 // matrix, moved to the table's own plane, that meets both bounds, or is marked because there's
@@ -87,5 +87,6 @@ pub fn prepare(positions: [Position], bounds: Errors, request: Request?) -> Outp
     table,
     report: report.text(positions, outcomes, bounds, plane),
     is_complete: outcomes.all(outcome => outcome is :stored(_)),
+    outcomes,
   }
 }
