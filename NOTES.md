@@ -79,3 +79,5 @@ With a plane P, the true matrix is the file's, moved to (a + Pc, b + Pd, c, d) w
   `--errors`, the table isn't touched and there's no report. Exit code 2 leaves the list alone.
 - The list can't go to the calibration file, the table or the standard output, by any name, even if
   the table isn't there yet. That stops the run with exit code 2. It may always go to /dev/null.
+- On a disk that ignores case, two new names such as `out` and `OUT` are only found to be one file
+  once the list is saved. The run then stops with exit code 3, and writes no table.

@@ -1,5 +1,6 @@
 // zoomtable FILE --out TABLE --det-bound ERROR --focus-bound ERROR [--plane Z|auto] [--errors FILE]
 import cli
+import file_details
 import io
 import system
 import ./accuracy { Errors }
@@ -81,6 +82,9 @@ fn run(options: Options) -> Bool {
   (file, out) = (options.file.path(), options.out.path())
   positions = calibration.parse(io.read_text(file)) catch e { fail Failure.bad_input("{e}") }
   check_destination(out, file) catch io.Error(e) { fail Failure.write_failed("{e}") }
+  if options.errors is some(errors) {
+    check_list_destination(errors.path(), out, file) catch io.Error(e) { fail list_failure("{e}") }
+  }
 
   bounds = Errors { determinant: options.det_bound, back_focus: options.focus_bound }
   prepared = output.prepare(positions, bounds, options.plane)
@@ -88,7 +92,11 @@ fn run(options: Options) -> Bool {
   // The list goes first, so that the table is left alone if it can't be written.
   if options.errors is some(errors) {
     list = error_list.text(positions, prepared.outcomes, bounds)
-    save_list(errors.path(), list) catch e { fail Failure.write_failed("--errors: {e}") }
+    save_list(errors.path(), list) catch e { fail list_failure("{e}") }
+
+    // On a disk that ignores case, two new names can turn out to be one file.
+    is_shared = is_shared_with(errors.path(), out) catch e { fail list_failure("{e}") }
+    if is_shared { fail list_failure("the table would overwrite the list") }
   }
 
   save_table(out, prepared.table) catch e { fail Failure.write_failed("{e}") }
@@ -105,10 +113,40 @@ fn check_destination(out: Path, file: Path) {
     fail Failure.bad_input("the table would overwrite the calibration file")
   }
 
-  if io.is_same_file(out, stdout_path()) and not io.is_same_file(out, null_path()) {
+  if is_shared_with(out, stdout_path()) {
     fail Failure.bad_input("the table and the report would go to the same place")
   }
 }
+
+// The same, for the list.
+fn check_list_destination(list: Path, out: Path, file: Path) {
+  if io.is_same_file(file, list) {
+    fail Failure.bad_input("--errors: the list would overwrite the calibration file")
+  }
+
+  if is_shared_with(list, stdout_path()) {
+    fail Failure.bad_input("--errors: the list and the report would go to the same place")
+  }
+
+  if is_shared_with(list, out) or are_one_new_file(list, out) {
+    fail Failure.bad_input("--errors: the list and the table would go to the same place")
+  }
+}
+
+// Any number of things can be thrown away in one place.
+fn is_shared_with(path: Path, other: Path) -> Bool {
+  io.is_same_file(path, other) and not io.is_same_file(path, null_path())
+}
+
+// Whether two saves would create the same file. A save follows a link that leads to nothing yet.
+fn are_one_new_file(first: Path, second: Path) -> Bool {
+  if io.stat(first) is not none or io.stat(second) is not none { return false }
+
+  (one, other) = (file_details.resolve_link(first), file_details.resolve_link(second))
+  io.is_within(one, other) and io.is_within(other, one)
+}
+
+fn list_failure(reason: Str) -> Failure { :write_failed("--errors: {reason}") }
 
 // These are functions so that the claims can name them.
 fn save_table(path: Path, table: [u8]) { io.save(path, table) }

@@ -1,7 +1,7 @@
 // These tests run the real main on a simulated machine.
 import server/scenarios {
-  CommandResult, check_all_or_nothing, check_concurrent, read_file, read_file_bytes, remove_file,
-  run_command, start_command, write_file,
+  CommandResult, check_all_or_nothing, check_concurrent, main_host, read_file, read_file_bytes,
+  remove_file, run_command, start_command, write_file,
 }
 
 // The first position is stored exactly. In the second, a is 1 + 1/4096, which is a quarter of the
@@ -590,6 +590,37 @@ test "a list that can't be written leaves the table alone, with no report" with 
     expect run_command("{loose} --errors missing/errors.csv")
       == CommandResult { exit_code: 3, stderr }
     expect read_file("table") == before
+  })
+}
+
+test "the list never takes the place of the calibration or the table" with scenarios {
+  with_tool(() => {
+    expect run_command("{loose} --errors ./lens.csv")
+      == refused("--errors: the list would overwrite the calibration file")
+    expect read_file("lens.csv") == lens and read_file("table") == "old"
+
+    if each(false, true) { remove_file("table") }
+    before = read_file("table")
+    expect run_command("{loose} --errors {each("table", "./table")}")
+      == refused("--errors: the list and the table would go to the same place")
+    expect read_file("table") == before
+  })
+}
+
+test "new names that differ in case are two files, unless the disk ignores case" with scenarios {
+  with_tool(() => {
+    ignores_case = each(false, true)
+    remove_file("table")
+    main_host().edit_disk(disk => { disk.ignores_case = ignores_case })
+    result = run_command("{tight} --errors TABLE")
+
+    expect read_file("TABLE") == tight_list
+    if ignores_case {
+      stderr = "zoomtable: --errors: the table would overwrite the list\n"
+      expect result == CommandResult { exit_code: 3, stderr }
+    } else {
+      expect result.exit_code == 1 and saved_table() == concat([wide, failed, tele])
+    }
   })
 }
 

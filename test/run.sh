@@ -34,6 +34,12 @@ ln lens.csv hard_link
 expect_exit 2 "$PROGRAM" lens.csv -o hard_link --det-bound 0 --focus-bound 0
 expect_text hard_link wide
 
+for name in lens.csv link hard_link; do
+  expect_exit 2 "$PROGRAM" lens.csv -o table --det-bound 0 --focus-bound 0 --errors $name
+  expect_text err 'the list would overwrite the calibration file'
+  expect_text $name wide,1,8
+done
+
 # The report goes to the file out, so the table can't.
 expect_exit 2 "$PROGRAM" lens.csv -o /dev/stdout --det-bound 0 --focus-bound 0
 expect_text err 'the table and the report would go to the same place'
@@ -41,6 +47,15 @@ cmp /dev/null out
 
 expect_exit 3 "$PROGRAM" lens.csv -o missing/table --det-bound 0 --focus-bound 0
 expect_text err 'no such file or folder'
+
+mkdir folder
+ln -s loop loop
+for name in missing/list folder lens.csv/list loop /dev/full; do
+  expect_exit 3 "$PROGRAM" lens.csv -o new --det-bound 0 --focus-bound 0 --errors $name
+  expect_text err --errors
+  cmp /dev/null out
+  test ! -e new
+done
 
 expect_exit 0 "$PROGRAM" --help
 expect_text out usage
