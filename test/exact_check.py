@@ -1,5 +1,5 @@
 #!/usr/bin/env python3
-"""Checks the built program's tables and reports against the spec, in exact fractions.
+"""Checks the built program's tables, reports and lists against the spec, in exact fractions.
 
 It shares nothing with the program: the 16-bit values come from Python's struct module.
 """
@@ -70,17 +70,30 @@ def auto_plane(lens, bounds):
     return min({0.0, middle, *(to_half(distances[place]) for place in places)}, key=rank)
 
 
-def run(lens, bounds, plane=None):
+def run(lens, bounds, plane=None, more=()):
     with open("lens.csv", "w") as file:
         file.write("position,a,b,c,d\n")
         file.writelines(f"p{i},{a!r},{b!r},{c!r},{d!r}\n" for i, (a, b, c, d) in enumerate(lens))
-    options = ["-o", "table", "--det-bound", repr(bounds[0]), "--focus-bound", repr(bounds[1])]
+    options = ["-o", "table", "--det-bound", repr(bounds[0]), "--focus-bound", repr(bounds[1]), *more]
     if plane is not None:
         options += ["--plane", str(plane)]
     done = subprocess.run([os.environ["PROGRAM"], "lens.csv", *options], capture_output=True, text=True)
     assert done.stderr == "", done.stderr
     with open("table", "rb") as file:
         return done.returncode, done.stdout, file.read()
+
+
+def run_with_list(lens, bounds, plane):
+    """Checks that the list changes nothing else, and returns its rows too."""
+    without = run(lens, bounds, plane)
+    os.remove("table")
+    assert run(lens, bounds, plane, ["--errors", "list"]) == without
+    with open("list", newline="") as file:
+        header, *rows, rest = file.read().split("\n")
+    assert header == "slot,position,status,determinant,back_focus" and rest == ""
+    rows = [row.split(",") for row in rows]
+    assert [row[:2] for row in rows] == [[str(i), f"p{i}"] for i in range(len(lens))]
+    return *without, [row[2:] for row in rows]
 
 
 def float_above(error):
@@ -131,7 +144,7 @@ def check_as_controller(table, lens, bounds, every):
 
 def check(lens, bounds, every=1, plane=None):
     """Checks one run, or just every so many of its positions. Returns how many failed."""
-    code, report, table = run(lens, bounds, plane)
+    code, report, table, rows = run_with_list(lens, bounds, plane)
     if plane is None:
         assert len(table) == 8 * len(lens) and "Plane" not in report
     else:
@@ -144,6 +157,7 @@ def check(lens, bounds, every=1, plane=None):
     assert re.findall(r"^FAILED (p\d+) ", report, re.M) == [f"p{i}" for i in failed]
     assert report.startswith(f"Stored {len(lens) - len(failed):,} of {len(lens):,} ")
     assert code == (1 if failed else 0)
+    assert [i for i, row in enumerate(rows) if row[0] != "stored"] == failed
 
     reasons = dict(re.findall(r"^FAILED p\d+ \(slot (\d+)\): (.*)$", report, re.M))
     stored_errors, best_tries = {}, []
@@ -153,16 +167,23 @@ def check(lens, bounds, every=1, plane=None):
             assert not any(meets(errors(truth, m), bounds) for m in roundings(truth)), (truth, bounds)
             if best_try := check_best_try(truth, bounds, reasons[str(i)]):
                 best_tries.append(best_try)
+                assert rows[i][0] == "missed"
+                assert reasons[str(i)].endswith("determinant {}, back focus {})".format(*rows[i][1:]))
+            else:
+                assert rows[i] == ["out of range", "", ""]
         else:
             stored = struct.unpack("<4e", slot)
             assert stored in roundings(truth), (truth, stored)
             stored_errors[i] = errors(truth, stored)
             assert meets(stored_errors[i], bounds), (truth, bounds)
+            listed = zip(stored_errors[i], map(float, rows[i][1:]), bounds, strict=True)
+            assert all(is_shown_as(*each) for each in listed), (truth, bounds, rows[i])
 
     if stored_errors:
         lines = report.split("Worst errors in the table:\n")[1].splitlines()
         for which in (0, 1):
             shown, i = re.search(r"(\S+) at p(\d+) ", lines[which]).groups()
+            assert rows[int(i)][1 + which] == shown
             shown, i = float(shown), int(i)
             assert all(found[which] <= shown <= bounds[which] for found in stored_errors.values())
             there = errors(lens[i], struct.unpack_from("<4e", table, 8 * i))[which]
