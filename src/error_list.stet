@@ -6,15 +6,81 @@ import ./rounding { Outcome }
 
 const header = "slot,position,status,determinant,back_focus\n"
 
+// The list is the header, and then a row for each slot, in order, and nothing else.
+pub spec fn is_list_of(
+  list: [u8],
+  positions: [Position],
+  outcomes: [Outcome],
+  bounds: Errors,
+) -> Bool {
+  any rows: List<List<u8>> {
+    list == header.bytes + rows.join("") and are_rows_of(rows, positions, outcomes, bounds)
+  }
+}
+
+spec fn are_rows_of(
+  rows: [List<u8>],
+  positions: [Position],
+  outcomes: [Outcome],
+  bounds: Errors,
+) -> Bool {
+  rows.size == outcomes.size and every slot, outcome in outcomes {
+    is_row_of(rows[slot], slot, positions[slot], outcome, bounds)
+  }
+}
+
+// Rules 14 and 15. A row has its outcome's status, and fair figures for that outcome's errors.
+spec fn is_row_of(
+  line: [u8],
+  slot: Int,
+  position: Position,
+  outcome: Outcome,
+  bounds: Errors,
+) -> Bool {
+  opaque
+  start = "{slot},".bytes + name_cell(position).bytes + ",".bytes
+  match outcome {
+    :stored(rounding) => any figures: Errors {
+      line == start + "stored,".bytes + written(figures) + "\n".bytes
+        and report.are_fair(figures, rounding.errors, bounds)
+    }
+    :missed(errors) => any figures: Errors {
+      line == start + "missed,".bytes + written(figures) + "\n".bytes
+        and report.are_fair(figures, errors, bounds)
+    }
+    :out_of_range => line == start + "out of range,,\n".bytes
+  }
+}
+
+spec fn written(figures: Errors) -> [u8] {
+  opaque
+  numeral(figures.determinant).bytes + ",".bytes + numeral(figures.back_focus).bytes
+}
+
 pub fn text(positions: [Position], outcomes: [Outcome], bounds: Errors) -> Text {
   require positions.size == outcomes.size
+  proved require every outcome in outcomes { report.has_real_errors(outcome) }
+  claim is_list_of(result.bytes, positions, outcomes, bounds)
 
   var list: Text = header
-  for slot, outcome in outcomes { list.add(row(slot, positions[slot], outcome, bounds)) }
+  spec var rows = List<List<u8>>()
+  for slot, outcome in outcomes {
+    invariant list.bytes == header.bytes + rows.join("")
+    invariant are_rows_of(rows, positions, outcomes[..slot], bounds)
+
+    line = row(slot, positions[slot], outcome, bounds)
+    list.add(line)
+    spec rows = rows + [line.bytes]
+  }
+
   list
 }
 
 fn row(slot: Int, position: Position, outcome: Outcome, bounds: Errors) -> Text {
+  claim if report.has_real_errors(outcome) {
+    is_row_of(result.bytes, slot, position, outcome, bounds)
+  }
+
   rest = match outcome {
     :stored(rounding) => "stored,{figure_cells(report.shown_errors(rounding.errors, bounds))}"
     :missed(errors) => "missed,{figure_cells(report.shown_errors(errors, bounds))}"
@@ -25,6 +91,8 @@ fn row(slot: Int, position: Position, outcome: Outcome, bounds: Errors) -> Text 
 }
 
 fn figure_cells(figures: Errors) -> Text {
+  claim result.bytes == written(figures)
+
   "{numeral(figures.determinant)},{numeral(figures.back_focus)}"
 }
 

@@ -33,23 +33,47 @@ Options is cli.Cli {
 // The ways that a run can stop early. Each one holds the message for the user.
 type Failure = bad_input(Text) | write_failed(Text)
 
-// Rule 7. All that changes a file is one atomic save, of a path that was found not to be the input.
+// Rule 7. All that changes a file is one atomic save of the table, and one of the list if it's
+// asked for, each to a path that was found not to be the input.
 claim never uses files except [files.read, io.save]
+claim never uses io.save except [save_table, save_list]
 
-claim before io.save(path, _, is_durable) {
-  is_durable and io.save never called and any cli.read<Options>(_, _, _, _, _) returned options {
+claim before save_table(path, _) {
+  save_table never called and any cli.read<Options>(_, _, _, _, _) returned options {
     path == options.out.path() and io.is_same_file(options.file.path(), path) returned false
   }
 }
 
-// Rule 8. The table isn't saved to where the report goes, unless both are being thrown away.
-claim before io.save(path, _, _) {
-  io.is_same_file(path, stdout_path()) returned false
-    or io.is_same_file(path, null_path()) returned true
+claim before save_list(path, _) {
+  save_list never called and any cli.read<Options>(_, _, _, _, _) returned options {
+    options.errors is some(errors)
+      and path == errors.path()
+      and io.is_same_file(options.file.path(), path) returned false
+  }
+}
+
+// Rules 8 and 16. The table, the list and the report each have a place of their own.
+claim before save_table(path, _) { is_apart_from(path, stdout_path()) }
+
+claim before save_list(path, _) {
+  is_apart_from(path, stdout_path()) and any cli.read<Options>(_, _, _, _, _) returned options {
+    is_apart_from(path, options.out.path())
+  }
+}
+
+// If a list was asked for, the table isn't touched until that has been saved, somewhere else.
+claim before save_table(path, table) {
+  any cli.read<Options>(_, _, _, _, _) returned options {
+    options.errors is none or any save_list(_, list) returned _ {
+      any calibration.parse(_) returned positions {
+        output.is_right_list(list, table, positions, bounds_in(options))
+      }
+    }
+  } and after save_list(list_path, _) returned _ { is_apart_from(list_path, path) }
 }
 
 // What's saved is the right table for the file, the bounds and the plane that were asked for.
-claim before io.save(_, table, _) {
+claim before save_table(_, table) {
   any cli.read<Options>(_, _, _, _, _) returned options {
     any io.read_text(file, _) returned text {
       any calibration.parse(parsed) returned positions {
@@ -66,11 +90,39 @@ claim before io.save(_, table, _) {
 claim before io.write_stdout(report) {
   any cli.read<Options>(_, _, _, _, _) returned options {
     any calibration.parse(_) returned positions {
-      any io.save(_, table, _) returned _ {
+      any save_table(_, table) returned _ {
         output.is_right_report(report, table, positions, bounds_in(options))
       }
     }
   }
+}
+
+// Rule 16. The table and the report are what `prepare` gives, and it isn't told of the list.
+claim before save_table(_, table) {
+  any output.prepare(_, _, _) returned prepared { table == prepared.table }
+}
+
+claim before io.write_stdout(report) {
+  any output.prepare(_, _, _) returned prepared { report == prepared.report.bytes }
+}
+
+claim before output.prepare(positions, bounds, request) {
+  any cli.read<Options>(_, _, _, _, _) returned options {
+    any calibration.parse(_) returned parsed {
+      identical(positions, parsed)
+        and identical(bounds, bounds_in(options))
+        and identical(request, options.plane)
+    }
+  }
+}
+
+// The paths were found to be two files, or else what goes there is being thrown away.
+spec fn is_apart_from(path: Path, other: Path) -> Bool {
+  io.is_same_file(path, other) returned false or io.is_same_file(path, null_path()) returned true
+}
+
+spec fn is_found_shared(path: Path, other: Path) -> Bool {
+  io.is_same_file(path, other) returned true and io.is_same_file(path, null_path()) returned false
 }
 
 spec fn bounds_in(options: Options) -> Errors {
@@ -148,9 +200,28 @@ fn are_one_new_file(first: Path, second: Path) -> Bool {
 
 fn list_failure(reason: Str) -> Failure { :write_failed("--errors: {reason}") }
 
+// These two are separate so that the claims can tell the saves apart.
+fn save_table(path: Path, table: [u8]) {
+  claim before io.save(to, bytes, is_durable) {
+    to == path and bytes == table and is_durable and io.save never called
+  }
+
+  claim succeeds == (io.save returned _)
+
+  io.save(path, table)
+}
+
+fn save_list(path: Path, list: [u8]) {
+  claim before io.save(to, bytes, is_durable) {
+    to == path and bytes == list and is_durable and io.save never called
+  }
+
+  claim succeeds == (io.save returned _)
+
+  io.save(path, list)
+}
+
 // These are functions so that the claims can name them.
-fn save_table(path: Path, table: [u8]) { io.save(path, table) }
-fn save_list(path: Path, list: [u8]) { io.save(path, list) }
 fn stdout_path() -> Path { "/dev/stdout" }
 fn null_path() -> Path { "/dev/null" }
 
@@ -162,23 +233,32 @@ fn main() -> u8 {
   // 0 and 1 both mean that the table was saved and reported, and 1 that it has a failed position.
   claim if result <= 1 and cli.read never failed {
     io.write_stdout returned _
-      and any io.save(_, table, _) returned _ { (result == 0) == output.has_no_mark(table) }
+      and any save_table(_, table) returned _ { (result == 0) == output.has_no_mark(table) }
   }
 
-  // It only stops early for a cause, and bad input leaves the table alone.
+  // It only stops early for a cause, and bad input leaves the table and the list alone.
   claim if result == 2 { io.save never called }
   claim if result == 2 and cli.read never failed {
     io.read_text failed _
       or calibration.parse failed _
       or any cli.read<Options>(_, _, _, _, _) returned options {
         io.is_same_file(options.file.path(), options.out.path()) returned true
-          or (io.is_same_file(options.out.path(), stdout_path()) returned true
-            and io.is_same_file(options.out.path(), null_path()) returned false)
+          or is_found_shared(options.out.path(), stdout_path())
+          or (options.errors is some(errors)
+            and (io.is_same_file(options.file.path(), errors.path()) returned true
+              or is_found_shared(errors.path(), stdout_path())
+              or is_found_shared(errors.path(), options.out.path())
+              or are_one_new_file(errors.path(), options.out.path()) returned true))
       }
   }
 
   claim if cli.read never failed {
-    (result > 2) == (io.is_same_file failed _ or io.save failed _ or io.write_stdout failed _)
+    (result > 2)
+        == (io.is_same_file failed _
+          or are_one_new_file failed _
+          or io.save failed _
+          or io.write_stdout failed _
+          or (save_list returned _ and is_shared_with returned true))
       and result <= 3
   }
 

@@ -2,6 +2,7 @@
 import half { F16 }
 import ./accuracy { Errors }
 import ./calibration { Position }
+import ./error_list
 import ./moving { Moved }
 import ./packing
 import ./planes { Request }
@@ -59,6 +60,33 @@ pub spec fn is_right_report(
     }
 }
 
+// Rules 14 and 15. The list's rows are those of this table's slots.
+pub spec fn is_right_list(list: [u8], table: [u8], positions: [Position], bounds: Errors) -> Bool {
+  any outcomes: List<Outcome> {
+    are_outcomes_in(outcomes, table, positions, bounds)
+      and error_list.is_list_of(list, positions, outcomes, bounds)
+  }
+}
+
+// An outcome is stored exactly when its slot has a matrix, and its errors are then that matrix's.
+spec fn are_outcomes_in(
+  outcomes: [Outcome],
+  table: [u8],
+  positions: [Position],
+  bounds: Errors,
+) -> Bool {
+  are_right(outcomes, positions, packing.plane_in(table), bounds)
+    and every slot, outcome in outcomes {
+      truth = Moved { original: positions[slot].matrix, plane: packing.plane_in(table) }
+      if outcome is :stored(rounding) {
+        not packing.is_marked(table, slot)
+          and accuracy.are_errors_of(rounding.errors, truth, packing.matrix_at(table, slot))
+      } else {
+        packing.is_marked(table, slot)
+      }
+    }
+}
+
 pub spec fn has_no_mark(table: [u8]) -> Bool {
   every slot in 0..table.size / 8 { not packing.is_marked(table, slot) }
 }
@@ -74,6 +102,7 @@ pub fn prepare(positions: [Position], bounds: Errors, request: Request?) -> Outp
   claim has_right_plane(result.table, request, positions, bounds)
   claim is_right_report(result.report.bytes, result.table, positions, bounds)
   claim result.is_complete == has_no_mark(result.table)
+  claim are_outcomes_in(result.outcomes, result.table, positions, bounds)
 
   plane = request.map(asked => planes.settle(asked, positions, bounds))
   outcomes = positions.map(position => {

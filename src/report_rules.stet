@@ -68,7 +68,7 @@ spec fn covers(worst: Worst, errors: Errors) -> Bool {
   errors.determinant <= worst.determinant.error and errors.back_focus <= worst.back_focus.error
 }
 
-spec fn are_fair(figures: Errors, errors: Errors, bounds: Errors) -> Bool {
+pub spec fn are_fair(figures: Errors, errors: Errors, bounds: Errors) -> Bool {
   is_fair(figures.determinant, errors.determinant, bounds.determinant)
     and is_fair(figures.back_focus, errors.back_focus, bounds.back_focus)
 }
