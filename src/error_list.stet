@@ -65,7 +65,10 @@ pub fn text(positions: [Position], outcomes: [Outcome], bounds: Errors) -> Text 
   var list: Text = header
   spec var rows = List<List<u8>>()
   for slot, outcome in outcomes {
+    // The text so far is the header and the rows so far.
     invariant list.bytes == header.bytes + rows.join("")
+
+    // Each of those is right for its slot.
     invariant are_rows_of(rows, positions, outcomes[..slot], bounds)
 
     line = row(slot, positions[slot], outcome, bounds)

@@ -61,15 +61,20 @@ claim before save_list(path, _) {
   }
 }
 
-// If a list was asked for, the table isn't touched until that has been saved, somewhere else.
-claim before save_table(path, table) {
+// If a list was asked for, the table isn't touched until the right one has been saved.
+claim before save_table(_, table) {
   any cli.read<Options>(_, _, _, _, _) returned options {
     options.errors is none or any save_list(_, list) returned _ {
       any calibration.parse(_) returned positions {
         output.is_right_list(list, table, positions, bounds_in(options))
       }
     }
-  } and after save_list(list_path, _) returned _ { is_apart_from(list_path, path) }
+  }
+}
+
+// The table doesn't replace that list, going by a check that's made once the list is there.
+claim before save_table(path, _) {
+  after save_list(list_path, _) returned _ { is_apart_from(list_path, path) }
 }
 
 // What's saved is the right table for the file, the bounds and the plane that were asked for.
