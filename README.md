@@ -32,7 +32,7 @@ The controller has to read subnormal numbers, and work in more than 16 bits: the
 stored matrix, and don't cover rounding in the controller's own arithmetic.
 
 **The exit code** is 0 if every position was stored, 1 if any failed, 2 for bad input or options,
-and 3 if the table or the report couldn't be written.
+and 3 if the table, the report or the list of errors couldn't be written.
 
 A matrix can be rounded in 16 ways. They're ranked by the sensitivity of the two properties to each
 entry, and the first that meets both bounds in exact arithmetic is stored. 65,536 positions take
@@ -82,6 +82,30 @@ table above has 58, and ends in hex 3e 54. A table whose size is a multiple of 8
 its P is 0. **The back focus is then P − A/C,** where A and C are a slot's stored entries. A
 controller that only works out −A/C would be off by P.
 
+## Listing every position's errors
+
+The report gives only the worst errors. To plot them all, add **`--errors FILE`**, which writes a
+CSV list and replaces any older one. The table and the report are the same as without it.
+
+    $ tmp/main lens.csv -o table.bin --det-bound 0.001 --focus-bound 0.01 --errors errors.csv
+
+For a lens with three positions, two of which fail, errors.csv might be:
+
+    slot,position,status,determinant,back_focus
+    0,"50mm, near",stored,0.000107,0.00458
+    1,35mm,missed,0.00029,0.0105
+    2,tele,out of range,,
+
+There's a row for each position, in slot order, and every line ends in LF. A `stored` row gives the
+stored matrix's errors, and a `missed` row its best try's. An `out of range` row, for an entry
+beyond ±65,504, has none. Errors are rounded up and written as in the report, and with a plane
+they're the errors at that plane. A name is quoted only if it has a comma or a quote.
+
+The list is written whenever the exit code is 0 or 1, and isn't touched if it's 2. It's saved before
+the table, so if it can't be written, the exit code is 3, the table isn't touched and there's no
+report. After any exit code of 3, the list may be the old one or the new. It needs a place of its
+own: naming the calibration file, the table or the standard output gives exit code 2.
+
 ## What's proved
 
 The proofs start from the positions, the bounds and the plane as they were read, and end at the
@@ -114,14 +138,27 @@ panic. If the table has a plane, the true entries are those moved to it.
   an error to three digits didn't round it down. If it did, the run would stop before it saved.
   That a figure's digits stand for that figure is only tested.
 
+**The list of errors**
+- If you gave `--errors`, the table is only saved after a list that has the header, a row for each
+  of that table's slots, in order, and nothing else.
+- A row says `stored` exactly when its slot holds a matrix. It says `out of range` only if an entry
+  is beyond ±65,504, and `missed` only if none is.
+- A `stored` row's figures are no less than the errors of the matrix in its slot. A `missed` row's
+  are no less than those of a rounding that no other beats, as for a best try. They're on the same
+  sides of the bounds as those errors, and rest on the same check as the report's figures.
+- The table and the report are worked out from the positions, the bounds and `--plane` alone, so
+  `--errors` can't change them.
+
 **The command**
-- It changes no file except by one save, to the path that you named, once it has found that this
-  isn't the calibration file, or the standard output (other than /dev/null). It prints the report
-  only after that save.
+- It changes no file except by one save of the table and, with `--errors`, one of the list. Each
+  goes to the path that you named, once it has found that this isn't the calibration file, the
+  standard output or the other's file, though any output may go to /dev/null. It prints the report
+  only after those saves.
 - If the options are valid, an exit code of 0 or 1 means that the table was saved and the report
   printed, and 1 that a slot has NaNs. 2 means that the file couldn't be read or was refused, or
-  that the table's path was one of those two, and that nothing was saved. 3 means that a path
-  couldn't be looked up, the table couldn't be saved or the report couldn't be printed.
+  that a path was found to be taken, and that nothing was saved. 3 means that a path couldn't be
+  looked up, the table or the list couldn't be saved, the saved list turned out to be in the table's
+  place, or the report couldn't be printed.
 
 ## What's only tested
 
@@ -135,10 +172,13 @@ panic. If the table has a plane, the true entries are those moved to it.
 - The rest of the report: its count, that the plane's line is the second, that no stored position is
   listed as failed, which position it names as the worst, that its figures are close to the errors,
   how numbers are written, and the reason that it gives for an entry beyond ±65,504.
-- That a crash or a power loss leaves the old table or the new one. That needs a regular file,
-  and for a power loss, a disk with a journal, which a FAT memory card doesn't have.
-- That the calibration file and the standard output are recognized by their other names, such as
-  links.
+- The rest of the list: how names are quoted, that its figures are the report's and are close to the
+  errors, and that the message names `--errors` if it can't be written.
+- That a crash or a power loss leaves the old table or the new one, and the old list or the new one.
+  That needs a regular file, and for a power loss, a disk with a journal, which a FAT memory card
+  doesn't have.
+- That the calibration file, the table and the standard output are recognized by their other names,
+  such as links, even if the table isn't there yet.
 - That the proofs give bits the same values as the processor does. test/exact_check.py also checks
-  the built program's tables and reports against Python's exact fractions, on odd matrices and
-  planes, and on bounds within a bit of what can be achieved.
+  the built program's tables, reports and lists against Python's exact fractions, on odd matrices
+  and planes, and on bounds within a bit of what can be achieved.
