@@ -108,10 +108,10 @@ own: naming the calibration file, the table or the standard output gives exit co
 
 ## What's proved
 
-The proofs start from the positions, the bounds and the plane as they were read, and end at the
-bytes that are saved and printed. They use the exact values that IEEE 754 gives to a float's bits,
-so nothing in them rounds. They take the claims of Stet's libraries as given, and don't rule out a
-panic. If the table has a plane, the true entries are those moved to it.
+The proofs start once your file and options have been read, with each number as its nearest 64-bit
+float. From there to the bytes that are saved and printed, their arithmetic is exact. They trust
+Stet's libraries, and don't rule out a crash. If the table has a plane, the true entries are those
+moved to it.
 
 **The table**
 - Each position has its own slot, which holds either a matrix or four NaNs.
@@ -121,64 +121,69 @@ panic. If the table has a plane, the true entries are those moved to it.
   file. That back focus is P − A/C, taken from the table's bytes alone.
 - A slot has NaNs only if an entry is beyond ±65,504, or no rounding meets both bounds.
 - Two bytes follow the slots if you gave `--plane`, and none if you didn't. If you gave a number,
-  they're the 16-bit value that it was read as.
+  they're the 16-bit value that it was read as. That P is finite is only tested.
 - `auto` never stores fewer positions than a run without a plane.
 
 **The report**
-- If the table has a plane, it has a line that gives that plane.
+- It gives the table's plane, if there is one.
 - It names every position whose slot has NaNs as failed.
-- If anything is stored, it gives worst errors that no stored position's exceed. If any position
-  missed its bounds, it gives worst errors that no best try's exceed either.
-- Each position that missed its bounds has a line with a best try. Its figures are no less than
-  the errors of one of that position's roundings, and are on the same sides of the bounds.
-- No other rounding of that position is better on one error and as good on the other, or has a
-  finite back-focus error where the best try's is infinite. This compares the errors as they are
-  when rounded up to 64-bit floats.
-- The worst errors and the best tries rest on a check that's made on every call: that shortening
-  an error to three digits didn't round it down. If it did, the run would stop before it saved.
-  That a figure's digits stand for that figure is only tested.
+- If anything is stored, it gives worst errors that are no less than any stored position's. If any
+  position missed its bounds, it also gives worst errors that are no less than any best try's.
+- Each position that missed its bounds has a line with figures for its best try.
+- A best try is one of that position's roundings, and no other is better on one error and as good on
+  the other. Its back-focus error is infinite only if every rounding's is. Here errors are compared
+  after rounding up to 64-bit floats.
 
 **The list of errors**
-- If you gave `--errors`, the table is only saved after a list that has the header, a row for each
-  of that table's slots, in order, and nothing else.
-- A row says `stored` exactly when its slot holds a matrix. It says `out of range` only if an entry
-  is beyond ±65,504, and `missed` only if none is.
-- A `stored` row's figures are no less than the errors of the matrix in its slot. A `missed` row's
-  are no less than those of a rounding that no other beats, as for a best try. They're on the same
-  sides of the bounds as those errors, and rest on the same check as the report's figures.
+- If you gave `--errors`, the list is saved before the table. It has the header, a row for each
+  slot, in order, and nothing else.
+- A row says `stored` exactly when its slot holds a matrix, and then gives figures for that matrix.
+  Otherwise it says `out of range` if an entry is beyond ±65,504, and else `missed`, with figures
+  for a best try.
 - The table and the report are worked out from the positions, the bounds and `--plane` alone, so
   `--errors` can't change them.
 
+**The figures, in the report and the list**
+- No figure is less than its error. This is checked on every call: if shortening an error to three
+  digits ever rounded it down, the run would stop before it saved anything.
+- A figure on a FAILED line or in the list is within its bound exactly when its error is.
+- That a figure is close to its error is only tested. So is writing any number out in digits,
+  including the plane.
+
 **The command**
-- It changes no file except by one save of the table and, with `--errors`, one of the list. Each
-  goes to the path that you named, once it has found that this isn't the calibration file, the
-  standard output or the other's file, though any output may go to /dev/null. It prints the report
-  only after those saves.
-- If the options are valid, an exit code of 0 or 1 means that the table was saved and the report
-  printed, and 1 that a slot has NaNs. 2 means that the file couldn't be read or was refused, or
-  that a path was found to be taken, and that nothing was saved. 3 means that a path couldn't be
-  looked up, the table or the list couldn't be saved, the saved list turned out to be in the table's
-  place, or the report couldn't be printed.
+- It changes no file except by one save of the table and, with `--errors`, one of the list, each to
+  the path that you named. It prints the report only after those saves.
+- Before each save, it checks that the path isn't the calibration file, the standard output or the
+  other output. Any output may go to /dev/null.
+- With valid options, the exit code means:
+  - 0: every slot holds a matrix, the table was saved, and the report was printed.
+  - 1: the same, but a slot has NaNs.
+  - 2: nothing was saved, because the file couldn't be read or was refused, or an output's path
+    failed that check.
+  - 3: a path couldn't be looked up, a save failed, the report couldn't be printed, or the saved
+    list turned out to be in the table's place.
 
 ## What's only tested
 
-- Reading the options and the CSV, including that every line after the header that isn't empty
-  becomes a position, in order, and that `--plane`'s number is rounded to the nearest 16-bit value.
+- Reading the options and the CSV: that a good file is accepted, that every line after the header
+  that isn't empty becomes a position, in order, and that `--plane`'s number is rounded to the
+  nearest 16-bit value.
 - Which plane `auto` chooses, beyond its being no worse than 0, and that giving the plane that it
   printed gives the same table and report.
 - Which rounding is chosen when several meet the bounds: the sensitivities, the ranking and its
   ties. And which is a failure's best try, where one rounding has the better determinant and another
   the better back focus. Both are compared with plain models.
 - The rest of the report: its count, that the plane's line is the second, that no stored position is
-  listed as failed, which position it names as the worst, that its figures are close to the errors,
-  how numbers are written, and the reason that it gives for an entry beyond ±65,504.
-- The rest of the list: how names are quoted, that its figures are the report's and are close to the
-  errors, and that the message names `--errors` if it can't be written.
-- That a crash or a power loss leaves the old table or the new one, and the old list or the new one.
-  That needs a regular file, and for a power loss, a disk with a journal, which a FAT memory card
-  doesn't have.
-- That the calibration file, the table and the standard output are recognized by their other names,
-  such as links, even if the table isn't there yet.
+  listed as failed, which position it names as the worst, and the reason that it gives for an entry
+  beyond ±65,504.
+- The rest of the list: that each row has its position's name, quoted so that it stays in its
+  column, that its figures are the report's, and that the message names `--errors` if the list can't
+  be written.
+- That a failed save, a crash or a power loss leaves each file whole, either old or new. That needs
+  a regular file that isn't named through /dev, as `/dev/fd/3` is (see REVIEWS.md). A power loss
+  also needs a disk with a journal, which a FAT memory card doesn't have.
+- That the check on paths gives the right answer: it recognizes a file by its other names, such as
+  links, even if the table isn't there yet, and doesn't take two files for one.
 - That the proofs give bits the same values as the processor does. test/exact_check.py also checks
   the built program's tables, reports and lists against Python's exact fractions, on odd matrices
   and planes, and on bounds within a bit of what can be achieved.
