@@ -593,6 +593,27 @@ test "a list that can't be written leaves the table alone, with no report" with 
   })
 }
 
+test "a bad path is blamed on --errors if it's the list's, and not if it's the table's"
+    with scenarios {
+  with_tool(() => {
+    write_file("notes.txt", "notes\n")
+    if each(false, true) { write_file("errors.csv", "old\n") }
+    remove_file("table")
+    bad = each("lens.csv/t", "notes.txt/out/t")
+    options = "--det-bound 0.001 --focus-bound 0.03 {each("", "--plane auto")}"
+
+    expect run_command("lens.csv -o table --errors {bad} {options}") == CommandResult {
+      exit_code: 3,
+      stderr: "zoomtable: --errors: \"{bad}\": it isn't a folder\n",
+    }
+
+    expect read_file("table") is none
+
+    expect run_command("lens.csv -o {bad} {listing} {options}")
+      == CommandResult { exit_code: 3, stderr: "zoomtable: \"{bad}\": it isn't a folder\n" }
+  })
+}
+
 test "the list never takes the place of the calibration or the table" with scenarios {
   with_tool(() => {
     expect run_command("{loose} --errors ./lens.csv")
