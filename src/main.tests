@@ -674,6 +674,15 @@ test "whatever fails, the list is whole, and is never older than the table" with
   })
 }
 
+test "whatever fails, a message names --errors exactly when it names the list" with scenarios {
+  with_tool(() => {
+    if each(false, true) { write_file("errors.csv", "stale\n") }
+    if each(false, true) { remove_file("table") }
+    message = simulate(() => run_command("{tight} {listing}")).stderr
+    expect message.contains("--errors") == message.contains("errors.csv")
+  })
+}
+
 test "two runs at once that share a list leave one run's list, whole" with scenarios {
   with_tool(() => {
     other = "lens.csv -o other --det-bound 0.001 --focus-bound 0.01"

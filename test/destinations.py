@@ -18,6 +18,9 @@ Worst errors in the table:
 LIST = b"slot,position,status,determinant,back_focus\n0,wide,stored,0,0\n"
 FILES = ["one", "two"]
 PIPES = ["first pipe", "second pipe"]
+LINKS = {"loop": "loop", "to-bad": "lens.csv/t", "to-missing": "missing/t", "to-new": "linked"}
+BAD_PATHS = ["lens.csv/t", "./lens.csv/a/t", "missing/t", "folder", "loop", "to-bad", "to-missing"]
+BAD_PATHS += ["/dev/null/t", "/dev/fd/99", "/dev/full", "x" * 256]
 
 
 def open_place(place):
@@ -106,6 +109,21 @@ def check_new_files(out, errors):
     assert (done.returncode, done.stdout, delivered) == expected, (out, errors, delivered, done)
 
 
+def check_blame(out, errors):
+    """At least one path is bad. The message names a bad one, with --errors if it's the list's."""
+    os.mkdir("folder")
+    for name in ("old-table", "old-list"):
+        open(name, "w").close()
+    for name, target in LINKS.items():
+        os.symlink(target, name)
+    done = run(out, subprocess.PIPE, errors=errors)
+
+    blames = [f'zoomtable: "{out}": '] if out in BAD_PATHS else []
+    blames += [f'zoomtable: --errors: "{errors}": '] if errors in BAD_PATHS else []
+    message = done.stderr.decode().splitlines()[-1]
+    assert (done.returncode, done.stdout) == (3, b"") and message.startswith(tuple(blames)), done
+
+
 def main():
     top = os.getcwd()
     for table_to, report_to in itertools.product(FILES + PIPES, repeat=2):
@@ -122,6 +140,14 @@ def main():
     for table_way, list_way, list_to in itertools.product(ways, ways, FILES):
         os.chdir(folder := tempfile.mkdtemp(dir=top))
         check_new_files(*(way.format(folder=folder) for way in (table_way + "one", list_way + list_to)))
+
+    for out, errors in [
+        *itertools.product(BAD_PATHS, ["old-list", "new", "to-new", "/dev/null"]),
+        *itertools.product(["old-table", "new", "to-new", "/dev/null"], BAD_PATHS),
+        *itertools.permutations(["lens.csv/t", "folder", "loop", "to-missing", "/dev/fd/99"], 2),
+    ]:
+        os.chdir(tempfile.mkdtemp(dir=top))
+        check_blame(out, errors)
 
     # Someone who only wants the report, or the exit code, can throw the rest away.
     assert run("/dev/null", subprocess.PIPE).stdout == REPORT
