@@ -140,7 +140,9 @@ fn run(options: Options) -> Bool {
   positions = calibration.parse(io.read_text(file)) catch e { fail Failure.bad_input("{e}") }
   check_destination(out, file) catch io.Error(e) { fail Failure.write_failed("{e}") }
   if options.errors is some(errors) {
-    check_list_destination(errors.path(), out, file) catch io.Error(e) { fail list_failure("{e}") }
+    check_list_destination(errors.path(), out, file) catch io.Error(e) {
+      fail lookup_failure(e, errors.path())
+    }
   }
 
   bounds = Errors { determinant: options.det_bound, back_focus: options.focus_bound }
@@ -152,7 +154,7 @@ fn run(options: Options) -> Bool {
     save_list(errors.path(), list) catch e { fail list_failure("{e}") }
 
     // On a disk that ignores case, two new names can turn out to be one file.
-    is_shared = is_shared_with(errors.path(), out) catch e { fail list_failure("{e}") }
+    is_shared = is_shared_with(errors.path(), out) catch e { fail lookup_failure(e, errors.path()) }
     if is_shared { fail list_failure("the table would overwrite the list") }
   }
 
@@ -196,11 +198,19 @@ fn is_shared_with(path: Path, other: Path) -> Bool {
 }
 
 // Whether two saves would create the same file. A save follows a link that leads to nothing yet.
+// A failure names the path as it was given, and not where it leads.
 fn are_one_new_file(first: Path, second: Path) -> Bool {
   if io.stat(first) is not none or io.stat(second) is not none { return false }
 
   (one, other) = (file_details.resolve_link(first), file_details.resolve_link(second))
-  io.is_within(one, other) and io.is_within(other, one)
+  (io.is_within(one, other) and io.is_within(other, one)) catch e {
+    fail io.error(if e.path == one.display() { first } else { second }, e.reason)
+  }
+}
+
+// When the list's path is compared with another, either of them may be at fault.
+fn lookup_failure(error: io.Error, list: Path) -> Failure {
+  if error.path == list.display() { list_failure("{error}") } else { :write_failed("{error}") }
 }
 
 fn list_failure(reason: Str) -> Failure { :write_failed("--errors: {reason}") }
