@@ -57,5 +57,19 @@ for name in missing/list folder lens.csv/list loop /dev/full; do
   test ! -e new
 done
 
+bounds='--det-bound 0.001 --focus-bound 0.03'
+
+# A limit on a file's size stands in for a full disk.
+{ echo position,a,b,c,d; seq -f 'p%g,1,8,-0.03125,0.75' 1000; } > long.csv
+expect_exit 0 "$PROGRAM" long.csv -o table.bin --errors errors.csv $bounds
+cp table.bin old.bin
+cp errors.csv old.csv
+for name in /dev/fd/3 /dev/./fd/3 //dev/fd/3 /dev/stdin; do
+  (ulimit -f 4; expect_exit 2 "$PROGRAM" long.csv -o $name $bounds 3<>table.bin <table.bin)
+  cmp old.bin table.bin
+done
+(ulimit -f 4; expect_exit 2 "$PROGRAM" long.csv -o /dev/null --errors /dev/fd/3 $bounds 3<>errors.csv)
+cmp old.csv errors.csv
+
 expect_exit 0 "$PROGRAM" --help
 expect_text out usage
