@@ -464,6 +464,20 @@ test "the table never replaces the calibration" with scenarios {
   })
 }
 
+test "a file in /dev is refused, new or old, unless it's in /dev/shm" with scenarios {
+  with_tool(() => {
+    write_file("/dev/old", "old")
+    write_file("/dev/shm/old", "old")
+    name = each("old", "new")
+    before = read_file("/dev/{name}")
+    expect run_command("lens.csv -o /dev/{name} --det-bound 1 --focus-bound 1").exit_code == 2
+    expect read_file("/dev/{name}") == before
+
+    expect run_command("lens.csv -o /dev/shm/{name} --det-bound 1 --focus-bound 1").exit_code == 0
+    expect read_file_bytes("/dev/shm/{name}") == concat([wide, middle, tele])
+  })
+}
+
 test "a lost report isn't a success" with scenarios {
   with_tool(() => {
     process = start_command(loose)

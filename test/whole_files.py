@@ -1,0 +1,80 @@
+#!/usr/bin/env python3
+"""Checks that the built program leaves each file whole, by whatever name it's given.
+
+The calibration file never changes, and the table and the list are each the old one or the new one.
+"""
+import itertools
+import os
+import subprocess
+import tempfile
+
+POSITIONS = 200
+LENS = b"position,a,b,c,d\n" + b"wide,1,8,-0.03125,0.75\n" * POSITIONS
+OLD = {"lens.csv": LENS, "table": b"old table\n" * 500, "list": b"old list\n" * 500}
+NEW = {
+    "lens.csv": LENS,
+    "table": bytes.fromhex("003c 0048 00a8 003a") * POSITIONS,
+    "list": b"slot,position,status,determinant,back_focus\n"
+    + b"".join(b"%d,wide,stored,0,0\n" % slot for slot in range(POSITIONS)),
+}
+TOP = os.getcwd()
+
+
+def run(files, line, lens="lens.csv", table="table", list="list", before=""):
+    """Runs a shell's line in a new folder that has the files. Returns the run and what's left."""
+    os.chdir(tempfile.mkdtemp(dir=TOP))
+    for name, contents in files.items():
+        with open(name, "wb") as file:
+            file.write(contents)
+    command = f'"$PROGRAM" {lens} -o {table} --errors {list} --det-bound 0 --focus-bound 0'
+    script = f"set -e\n{before}\nexec {command} {line}"
+    done = subprocess.run(["sh", "-c", script], stdin=subprocess.DEVNULL, capture_output=True, timeout=60)
+    return done, {name: open(name, "rb").read() for name in OLD if os.path.exists(name)}
+
+
+def spellings(name):
+    """Puts each of several separators in place of each slash."""
+    first, *rest = name.split("/")
+    for separators in itertools.product(["/", "//", "/./"], repeat=len(rest)):
+        yield first + "".join(separator + part for separator, part in zip(separators, rest))
+
+
+def check_full_disk(output, name, setup, is_there, is_refused):
+    """Gives the output this name, on a disk with room and on one that fills up during its save."""
+    files = {file: contents for file, contents in OLD.items() if is_there or file != output}
+    before = f"ln -s {output} link; {setup}".format(file=output)
+    for is_full in (False, True):
+        names = {output: name.format(file=output)}
+        if is_full:
+            names.setdefault("list", "/dev/null")  # Or the table's save would never begin.
+        done, left = run(files, "", before=before + ("; ulimit -f 1" if is_full else ""), **names)
+
+        expected = (2, files) if is_refused else (3, files) if is_full else (0, NEW)
+        assert (done.returncode, left) == expected, (done, {file: len(left[file]) for file in left})
+        assert (b"--errors" in done.stderr) == (output == "list" and done.returncode != 0), done
+
+
+def check_names():
+    plain = ["{file}", "./{file}", "$PWD/{file}", "link", "/dev/..$PWD/{file}", "/dev/shm/../..$PWD/{file}"]
+    in_open_folder = [*spellings("/dev/fd/4/{file}"), "/dev/stdin/{file}", "/dev/fd/4/link"]
+    open_file = [*spellings("/dev/fd/3"), *spellings("/dev/stdin"), "/proc/self/fd/3", "/dev/shm/../fd/3"]
+    open_file += ["to-fd", "to-fds/3", "to-dev/fd/3"]
+    links = "ln -s /dev/fd/3 to-fd; ln -s /dev/fd to-fds; ln -s /dev to-dev"
+
+    for output in ("table", "list"):
+        for name, is_there in itertools.product(plain, (False, True)):
+            check_full_disk(output, name, ":", is_there, is_refused=False)
+        for name, is_there in itertools.product(in_open_folder, (False, True)):
+            check_full_disk(output, name, "exec 4<. <.", is_there, is_refused=True)
+        for name, mode in itertools.product(open_file, ("<", "<>", ">>")):
+            setup = f"{links}; exec 3{mode}{{file}} 0{mode}{{file}}"
+            check_full_disk(output, name, setup, is_there=True, is_refused=True)
+
+    # A descriptor that has no file to cut off isn't refused.
+    done, left = run(OLD, "3>/dev/null", table="/dev/fd/3", list="/dev/stdin")
+    assert (done.returncode, left) == (0, OLD), done
+    done, left = run(OLD, "", list="/dev/fd/99")
+    assert (done.returncode, left) == (3, OLD), done
+
+
+check_names()
