@@ -27,6 +27,8 @@ With a plane P, the true matrix is the file's, moved to (a + Pc, b + Pd, c, d) w
 15. No figure in the list is less than the error that it stands for.
 16. A run that writes the list gives the same table and report as one without it.
 17. A message about a path names `--errors` only when the list's path is at fault.
+18. By whatever name I give it, a file that the run saves is the old one or exactly the new one,
+    never cut off or added to.
 
 ## Other rules
 - A failed position keeps its slot, filled with NaNs. The rest of the table is written, and the exit

@@ -106,6 +106,19 @@ the table, so if it can't be written, the exit code is 3, the table isn't touche
 report. After any exit code of 3, the list may be the old one or the new. It needs a place of its
 own: naming the calibration file, the table or the standard output gives exit code 2.
 
+## Where the output can go
+
+The table and the list are each written beside the old file, which is then replaced in one step.
+That can't be done under the names below, so **they're refused on every run,** with exit code 2 and
+nothing saved. Give the file's own name instead, or a link to that.
+- A regular file that's named by its descriptor, as `/dev/fd/3`, `/dev/stdin`, `/dev/stderr` or
+  `/proc/self/fd/3`, however that's spelled, or by a link to one of those.
+- Any other regular file, old or new, whose name begins with `/dev/`, such as `/dev/fd/4/table.bin`.
+  Files in `/dev/shm` are fine.
+- A file that's named by a link that isn't safe to follow, such as another user's in /tmp.
+
+Any output may go to `/dev/null`. A pipe as the table or the list gives exit code 3.
+
 ## What's proved
 
 The proofs start once your file and options have been read, with each number as its nearest 64-bit

@@ -5,6 +5,7 @@ import io
 import system
 import ./accuracy { Errors }
 import ./calibration
+import ./device_names { is_descriptor, is_in_dev }
 import ./error_list
 import ./output
 import ./planes { Request }
@@ -51,6 +52,9 @@ claim before save_list(path, _) {
       and io.is_same_file(options.file.path(), path) returned false
   }
 }
+
+// Rule 18. A save is only atomic under some names.
+claim before io.save(path, _, _) { cannot_be_saved_whole(path) returned false }
 
 // Rules 8 and 16. The table, the list and the report each have a place of their own.
 claim before save_table(path, _) { is_apart_from(path, stdout_path()) }
@@ -166,7 +170,7 @@ fn run(options: Options) -> Bool {
   prepared.is_complete
 }
 
-// Refuses a place for the table that the run needs for something else.
+// Refuses a place for the table that the run needs for something else, or that isn't safe.
 fn check_destination(out: Path, file: Path) {
   if io.is_same_file(file, out) {
     fail Failure.bad_input("the table would overwrite the calibration file")
@@ -174,6 +178,10 @@ fn check_destination(out: Path, file: Path) {
 
   if is_shared_with(out, stdout_path()) {
     fail Failure.bad_input("the table and the report would go to the same place")
+  }
+
+  if cannot_be_saved_whole(out) {
+    fail Failure.bad_input("the table can't be saved whole under that name")
   }
 }
 
@@ -190,6 +198,31 @@ fn check_list_destination(list: Path, out: Path, file: Path) {
   if is_shared_with(list, out) or are_one_new_file(list, out) {
     fail Failure.bad_input("--errors: the list and the table would go to the same place")
   }
+
+  if cannot_be_saved_whole(list) {
+    fail Failure.bad_input("--errors: the list can't be saved whole under that name")
+  }
+}
+
+// Whether this names a regular file, old or new, that a save would write in place or couldn't
+// reach. Anything else that's wrong with a path is left for the save to report.
+fn cannot_be_saved_whole(path: Path) -> Bool {
+  some(stat) = io.stat(path) else {
+    return is_new_in_dev(path) catch io.Error { reason: :denied | :not_folder, .. } { false }
+  }
+
+  if stat.kind is not :file { return false }
+
+  target = file_details.resolve_link(path) catch io.Error { reason: :denied, .. } { return true }
+  is_in_dev(target.display())
+}
+
+// No file is made by a save to a descriptor that isn't open, or to a name such as /dev/null/t, for
+// which `stat_no_follow` fails.
+fn is_new_in_dev(path: Path) -> Bool {
+  target = file_details.resolve_link(path)
+  name = target.display()
+  is_in_dev(name) and not is_descriptor(name) and io.stat_no_follow(target) is none
 }
 
 // Any number of things can be thrown away in one place.
@@ -259,9 +292,11 @@ fn main() -> u8 {
       or any cli.read<Options>(_, _, _, _, _) returned options {
         io.is_same_file(options.file.path(), options.out.path()) returned true
           or is_found_shared(options.out.path(), stdout_path())
+          or cannot_be_saved_whole(options.out.path()) returned true
           or (options.errors is some(errors)
             and (io.is_same_file(options.file.path(), errors.path()) returned true
               or is_found_shared(errors.path(), stdout_path())
+              or cannot_be_saved_whole(errors.path()) returned true
               or is_found_shared(errors.path(), options.out.path())
               or are_one_new_file(errors.path(), options.out.path()) returned true))
       }
@@ -271,6 +306,7 @@ fn main() -> u8 {
     (result > 2)
         == (io.is_same_file failed _
           or are_one_new_file failed _
+          or cannot_be_saved_whole failed _
           or io.save failed _
           or io.write_stdout failed _
           or (save_list returned _ and is_shared_with returned true))

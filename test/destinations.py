@@ -70,6 +70,8 @@ def check(table_to, report_to, name):
         expected = 2, {}
     elif table_to in PIPES:
         expected = 3, {}  # A pipe can't be saved all at once.
+    elif name.startswith("/dev/"):
+        expected = 2, {}  # Nor can a file, by its descriptor.
     else:
         expected = 0, {table_to: TABLE, report_to: REPORT}
     assert (done.returncode, delivered) == expected, (name, table_to, report_to, delivered, done)
@@ -86,6 +88,8 @@ def check_list(list_to, report_to, name):
         expected = 2, {}
     elif list_to in PIPES:
         expected = 3, {}
+    elif name.startswith("/dev/"):
+        expected = 2, {}
     else:
         expected = 0, {"one": TABLE, report_to: REPORT, list_to: LIST}
     assert (done.returncode, delivered) == expected, (name, list_to, report_to, delivered, done)

@@ -71,5 +71,12 @@ done
 (ulimit -f 4; expect_exit 2 "$PROGRAM" long.csv -o /dev/null --errors /dev/fd/3 $bounds 3<>errors.csv)
 cmp old.csv errors.csv
 
+# The calibration may come from a pipe, and both files may be thrown away.
+printf '%s\n' position,a,b,c,d 35mm,1.7,35.0,-0.02857142857142857,0.0 50mm,1.4,20.0,-0.02,0.4285714285714286 > two.csv
+cat two.csv | expect_exit 0 "$PROGRAM" /dev/stdin -o table.bin --errors errors.csv $bounds
+expect_text out 'Stored 2 of 2 positions.'
+expect_exit 1 "$PROGRAM" two.csv -o /dev/null --errors /dev/null --det-bound 0.001 --focus-bound 0.01
+expect_text out 'Stored 1 of 2 positions.'
+
 expect_exit 0 "$PROGRAM" --help
 expect_text out usage

@@ -56,7 +56,7 @@ def check_full_disk(output, name, setup, is_there, is_refused):
 
 def check_names():
     plain = ["{file}", "./{file}", "$PWD/{file}", "link", "/dev/..$PWD/{file}", "/dev/shm/../..$PWD/{file}"]
-    in_open_folder = [*spellings("/dev/fd/4/{file}"), "/dev/stdin/{file}", "/dev/fd/4/link"]
+    in_open_folder = [*spellings("/dev/fd/4/{file}"), "/dev/stdin/{file}"]
     open_file = [*spellings("/dev/fd/3"), *spellings("/dev/stdin"), "/proc/self/fd/3", "/dev/shm/../fd/3"]
     open_file += ["to-fd", "to-fds/3", "to-dev/fd/3"]
     links = "ln -s /dev/fd/3 to-fd; ln -s /dev/fd to-fds; ln -s /dev to-dev"
@@ -69,6 +69,12 @@ def check_names():
         for name, mode in itertools.product(open_file, ("<", "<>", ">>")):
             setup = f"{links}; exec 3{mode}{{file}} 0{mode}{{file}}"
             check_full_disk(output, name, setup, is_there=True, is_refused=True)
+
+        # Stet doesn't let these be looked up, so the run stops there.
+        for name in ("/dev/fd/4/link", "/proc/thread-self/fd/3"):
+            before = f"ln -s {output} link"
+            done, left = run(OLD, f"3<>{output} 4<.", before=before, **{output: name})
+            assert (done.returncode, left) == (3, OLD), done
 
     # A descriptor that has no file to cut off isn't refused.
     done, left = run(OLD, "3>/dev/null", table="/dev/fd/3", list="/dev/stdin")
