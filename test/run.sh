@@ -71,6 +71,18 @@ done
 (ulimit -f 4; expect_exit 2 "$PROGRAM" long.csv -o /dev/null --errors /dev/fd/3 $bounds 3<>errors.csv)
 cmp old.csv errors.csv
 
+# These run a command with its standard output sent to lens.csv.
+appending() { "$@" >> lens.csv; }
+overwriting() { "$@" 1<> lens.csv; }
+
+cp lens.csv old_lens.csv
+for way in appending overwriting; do
+  expect_exit 2 $way "$PROGRAM" lens.csv -o table.bin $bounds
+  expect_text err 'the report would go to the calibration file'
+  cmp old_lens.csv lens.csv
+  cmp old.bin table.bin
+done
+
 # The calibration may come from a pipe, and both files may be thrown away.
 printf '%s\n' position,a,b,c,d 35mm,1.7,35.0,-0.02857142857142857,0.0 50mm,1.4,20.0,-0.02,0.4285714285714286 > two.csv
 cat two.csv | expect_exit 0 "$PROGRAM" /dev/stdin -o table.bin --errors errors.csv $bounds
