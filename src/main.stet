@@ -53,6 +53,11 @@ claim before save_list(path, _) {
   }
 }
 
+// Rule 19. Nor does the report go there, and a run that would send it there saves nothing.
+claim before io.write_stdout(_) { is_stdout_apart_from_calibration() }
+claim before io.save(_, _, _) { is_stdout_apart_from_calibration() }
+claim never uses Stdout except [io.write_stdout, cli.read, cli.report]
+
 // Rule 18. A save is only atomic under some names.
 claim before io.save(path, _, _) { cannot_be_saved_whole(path) returned false }
 
@@ -129,6 +134,16 @@ claim before output.prepare(positions, bounds, request) {
 spec fn is_apart_from(path: Path, other: Path) -> Bool {
   io.is_same_file(path, other) returned false or io.is_same_file(path, null_path()) returned true
 }
+
+// A terminal can be both, since it keeps nothing. So this is only about regular files.
+spec fn is_stdout_apart_from_calibration() -> Bool {
+  any cli.read<Options>(_, _, _, _, _) returned options {
+    io.is_same_file(options.file.path(), stdout_path()) returned false
+      or any io.stat(path) returned found { path == stdout_path() and not is_regular(found) }
+  }
+}
+
+fn is_regular(found: io.Stat?) -> Bool { found is some(stat) and stat.kind is :file }
 
 spec fn is_found_shared(path: Path, other: Path) -> Bool {
   io.is_same_file(path, other) returned true and io.is_same_file(path, null_path()) returned false

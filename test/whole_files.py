@@ -83,4 +83,18 @@ def check_names():
     assert (done.returncode, left) == (3, OLD), done
 
 
+def check_report():
+    """Reads the calibration by each of its names, and sends the report to each."""
+    before = "ln -s lens.csv link; ln lens.csv hard"
+    names = ["lens.csv", "./lens.csv", "$PWD/lens.csv", "link", "hard"]
+    for lens, name, mode in itertools.product([*names, "/dev/stdin", "/dev/fd/3"], names, (">>", "<>")):
+        done, left = run(OLD, f"<lens.csv 3<lens.csv 1{mode}{name}", lens, before=before)
+        assert (done.returncode, left) == (2, OLD), done
+        assert done.stderr == b"zoomtable: the report would go to the calibration file\n", done
+
+        done, left = run(OLD, f"<lens.csv 3<lens.csv 1{mode}report", lens, before=before)
+        assert (done.returncode, left) == (0, NEW), done
+
+
 check_names()
+check_report()
