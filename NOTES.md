@@ -29,6 +29,7 @@ With a plane P, the true matrix is the file's, moved to (a + Pc, b + Pd, c, d) w
 17. A message about a path names `--errors` only when the list's path is at fault.
 18. By whatever name I give it, a file that the run saves is the old one or exactly the new one,
     never cut off or added to.
+19. No table, list or report ever goes into my calibration file.
 
 ## Other rules
 - A failed position keeps its slot, filled with NaNs. The rest of the table is written, and the exit
@@ -61,6 +62,8 @@ With a plane P, the true matrix is the file's, moved to (a + Pc, b + Pd, c, d) w
 - A malformed row, or a file with no positions, stops the run before the table is touched.
 - The table can't go to the standard output, by any name, since the report goes there. Both may go
   to /dev/null.
+- If the standard output is the calibration file, by any name, the run stops with exit code 2, even
+  if the file is malformed. That's only for a regular file, so one terminal can be both.
 - `--plane` takes `auto` or a number from -65504 to 65504. Anything else stops the run, with exit
   code 2, before the table is touched.
 - The plane is the 16-bit value nearest to the number. A tie goes to the even one, and a zero is +0.

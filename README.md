@@ -117,6 +117,9 @@ nothing saved. Give the file's own name instead, or a link to that.
   Files in `/dev/shm` are fine.
 - A file that's named by a link that isn't safe to follow, such as another user's in /tmp.
 
+Nothing goes into the calibration file. Sending the report there, as with `>> lens.csv`, gives exit
+code 2, though you can type the calibration at the terminal that shows the report.
+
 Any output may go to `/dev/null`. A pipe as the table or the list gives exit code 3.
 
 ## What's proved

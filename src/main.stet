@@ -143,8 +143,6 @@ spec fn is_stdout_apart_from_calibration() -> Bool {
   }
 }
 
-fn is_regular(found: io.Stat?) -> Bool { found is some(stat) and stat.kind is :file }
-
 spec fn is_found_shared(path: Path, other: Path) -> Bool {
   io.is_same_file(path, other) returned true and io.is_same_file(path, null_path()) returned false
 }
@@ -156,7 +154,9 @@ spec fn bounds_in(options: Options) -> Errors {
 // Returns whether every position was stored.
 fn run(options: Options) -> Bool {
   (file, out) = (options.file.path(), options.out.path())
-  positions = calibration.parse(io.read_text(file)) catch e { fail Failure.bad_input("{e}") }
+  text = io.read_text(file) catch e { fail Failure.bad_input("{e}") }
+  check_report_destination(file) catch io.Error(e) { fail Failure.write_failed("{e}") }
+  positions = calibration.parse(text) catch e { fail Failure.bad_input("{e}") }
   check_destination(out, file) catch io.Error(e) { fail Failure.write_failed("{e}") }
   if options.errors is some(errors) {
     check_list_destination(errors.path(), out, file) catch io.Error(e) {
@@ -183,6 +183,13 @@ fn run(options: Options) -> Bool {
   }
 
   prepared.is_complete
+}
+
+// The calibration may still be typed at the terminal that shows the report.
+fn check_report_destination(file: Path) {
+  if io.is_same_file(file, stdout_path()) and is_regular(io.stat(stdout_path())) {
+    fail Failure.bad_input("the report would go to the calibration file")
+  }
 }
 
 // Refuses a place for the table that the run needs for something else, or that isn't safe.
@@ -239,6 +246,8 @@ fn is_new_in_dev(path: Path) -> Bool {
   name = target.display()
   is_in_dev(name) and not is_descriptor(name) and io.stat_no_follow(target) is none
 }
+
+fn is_regular(found: io.Stat?) -> Bool { found is some(stat) and stat.kind is :file }
 
 // Any number of things can be thrown away in one place.
 fn is_shared_with(path: Path, other: Path) -> Bool {
@@ -305,7 +314,9 @@ fn main() -> u8 {
     io.read_text failed _
       or calibration.parse failed _
       or any cli.read<Options>(_, _, _, _, _) returned options {
-        io.is_same_file(options.file.path(), options.out.path()) returned true
+        (io.is_same_file(options.file.path(), stdout_path()) returned true
+            and any io.stat(path) returned found { path == stdout_path() and is_regular(found) })
+          or io.is_same_file(options.file.path(), options.out.path()) returned true
           or is_found_shared(options.out.path(), stdout_path())
           or cannot_be_saved_whole(options.out.path()) returned true
           or (options.errors is some(errors)
@@ -320,6 +331,7 @@ fn main() -> u8 {
   claim if cli.read never failed {
     (result > 2)
         == (io.is_same_file failed _
+          or io.stat failed _
           or are_one_new_file failed _
           or cannot_be_saved_whole failed _
           or io.save failed _
