@@ -83,6 +83,19 @@ for way in appending overwriting; do
   cmp old.bin table.bin
 done
 
+# The standard error is the table or the list. An empty file gets just the refusal of its name.
+redirected() { eval "\"\$PROGRAM\" lens.csv $bounds $1"; }
+
+expect_exit 2 redirected '-o /dev/stderr 2>empty >/dev/full'
+echo "zoomtable: the table can't be saved whole under that name" | cmp - empty
+expect_exit 2 redirected '-o missing/t --errors /dev/stderr 2>empty'
+echo "zoomtable: --errors: the list can't be saved whole under that name" | cmp - empty
+
+expect_exit 2 redirected '-o /dev/stderr 2>>table.bin >/dev/full'
+cmp old.bin table.bin
+expect_exit 3 redirected '-o table.bin --errors missing/e 2>>table.bin'
+cmp old.bin table.bin
+
 # The calibration may come from a pipe, and both files may be thrown away.
 printf '%s\n' position,a,b,c,d 35mm,1.7,35.0,-0.02857142857142857,0.0 50mm,1.4,20.0,-0.02,0.4285714285714286 > two.csv
 cat two.csv | expect_exit 0 "$PROGRAM" /dev/stdin -o table.bin --errors errors.csv $bounds
