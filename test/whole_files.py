@@ -96,5 +96,45 @@ def check_report():
         assert (done.returncode, left) == (0, NEW), done
 
 
+def check_messages():
+    """Ends a run in each way that it can, with the standard error sent to each file."""
+    saved = {**OLD, "list": NEW["list"]}
+    endings = [
+        # The exit code, what's left, and how it comes about
+        (0, NEW, "", {}),
+        (2, OLD, ">>lens.csv", {}),
+        (2, OLD, ">>table", {}),
+        (2, OLD, "", {"lens": "missing.csv"}),
+        (2, OLD, "", {"lens": "/dev/null"}),
+        (2, OLD, "", {"table": "/dev/stderr"}),
+        (2, OLD, "", {"list": "/dev/fd/2"}),
+        (2, OLD, "", {"list": "to-stderr"}),
+        (3, OLD, "", {"list": "missing/list"}),
+        (3, OLD, "", {"list": "loop"}),
+        (3, saved, "", {"table": "missing/table"}),
+        (3, saved, "", {"table": "lens.csv/table"}),
+        (3, NEW, ">/dev/full", {}),
+    ]
+    for (code, expected, line, changes), file, mode in itertools.product(endings, OLD, (">>", "<>")):
+        names = {"lens": "lens.csv", "table": "table", "list": "list", **changes}
+        before = "ln -s /dev/stderr to-stderr; ln -s loop loop"
+        done, left = run(OLD, f"{line} 2{mode}{file}", before=before, **names)
+        assert done.returncode == code, done
+
+        # A file that the run wasn't told of is only a log.
+        if {file, "/dev/stderr", "/dev/fd/2", "to-stderr"} & set(names.values()):
+            assert left == expected, done
+        else:
+            assert b"zoomtable: " in left[file], done
+
+    # The shell has emptied the file here, and a failed run leaves it so.
+    for file in ("table", "list"):
+        done, left = run(OLD, f"2>{file}", before="ulimit -f 1")
+        assert (done.returncode, left) == (3, {**OLD, file: b""}), done
+        done, left = run(OLD, f"2>{file}")
+        assert (done.returncode, left) == (0, NEW), done
+
+
 check_names()
 check_report()
+check_messages()
