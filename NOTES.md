@@ -1,7 +1,9 @@
 # Notes
 
 ## Open questions about the spec
-None.
+- Should a message ever go into one of your files? The ticket lets a refusal go to `2>table.bin`, but
+  also says that a file is never added to. So with `2>>table.bin` or `>>lens.csv 2>&1` the file is
+  kept whole, and the message is lost. That includes `--errors /dev/stderr 2>>build.log`.
 
 ## Rules that must always hold
 With a plane P, the true matrix is the file's, moved to (a + Pc, b + Pd, c, d) with no rounding.
@@ -30,6 +32,7 @@ With a plane P, the true matrix is the file's, moved to (a + Pc, b + Pd, c, d) w
 18. By whatever name I give it, a file that the run saves is the old one or exactly the new one,
     never cut off or added to.
 19. No table, list or report ever goes into my calibration file.
+20. No message of the run's is added to my calibration file, my table or my list.
 
 ## Other rules
 - A failed position keeps its slot, filled with NaNs. The rest of the table is written, and the exit
@@ -64,6 +67,8 @@ With a plane P, the true matrix is the file's, moved to (a + Pc, b + Pd, c, d) w
   to /dev/null.
 - If the standard output is the calibration file, by any name, the run stops with exit code 2, even
   if the file is malformed. That's only for a regular file, so one terminal can be both.
+- If the standard error is a regular file that's also the calibration file, the table or the list,
+  a run that goes wrong only gives its exit code. But an empty one gets the message for exit code 2.
 - `--plane` takes `auto` or a number from -65504 to 65504. Anything else stops the run, with exit
   code 2, before the table is touched.
 - The plane is the 16-bit value nearest to the number. A tie goes to the even one, and a zero is +0.

@@ -120,6 +120,11 @@ nothing saved. Give the file's own name instead, or a link to that.
 Nothing goes into the calibration file. Sending the report there, as with `>> lens.csv`, gives exit
 code 2, though you can type the calibration at the terminal that shows the report.
 
+If the standard error is sent to the calibration file, the table or the list, a run that goes wrong
+leaves out its message, and only gives its exit code. The exception is an empty file, as after
+`2>table.bin`, which gets the reason for an exit code of 2. That doesn't cover a mistake in the
+options, when the files aren't known yet, or a message from Stet itself, as when memory runs out.
+
 Any output may go to `/dev/null`. A pipe as the table or the list gives exit code 3.
 
 ## What's proved

@@ -139,7 +139,7 @@ spec fn is_apart_from(path: Path, other: Path) -> Bool {
 spec fn is_stdout_apart_from_calibration() -> Bool {
   any cli.read<Options>(_, _, _, _, _) returned options {
     io.is_same_file(options.file.path(), stdout_path()) returned false
-      or any io.stat(path) returned found { path == stdout_path() and not is_regular(found) }
+      or is_regular_file(stdout_path()) returned false
   }
 }
 
@@ -187,7 +187,7 @@ fn run(options: Options) -> Bool {
 
 // The calibration may still be typed at the terminal that shows the report.
 fn check_report_destination(file: Path) {
-  if io.is_same_file(file, stdout_path()) and is_regular(io.stat(stdout_path())) {
+  if io.is_same_file(file, stdout_path()) and is_regular_file(stdout_path()) {
     fail Failure.bad_input("the report would go to the calibration file")
   }
 }
@@ -247,7 +247,7 @@ fn is_new_in_dev(path: Path) -> Bool {
   is_in_dev(name) and not is_descriptor(name) and io.stat_no_follow(target) is none
 }
 
-fn is_regular(found: io.Stat?) -> Bool { found is some(stat) and stat.kind is :file }
+fn is_regular_file(path: Path) -> Bool { io.stat(path) is some(stat) and stat.kind is :file }
 
 // Any number of things can be thrown away in one place.
 fn is_shared_with(path: Path, other: Path) -> Bool {
@@ -297,8 +297,30 @@ fn save_list(path: Path, list: [u8]) {
 fn stdout_path() -> Path { "/dev/stdout" }
 fn null_path() -> Path { "/dev/null" }
 
-fn report_error(exit_code: u8, message: Str) -> u8 {
+fn report_error(exit_code: u8, message: Str, options: Options) -> u8 {
+  if would_message_spoil_a_file(exit_code, options) { return exit_code }
+
   io.report(exit_code, "zoomtable: {system.unquoted_line(message)}")
+}
+
+// Rule 20. Whether the standard error is the calibration file, the table or the list. One that's
+// empty has nothing to lose, and may be told why the run was refused.
+fn would_message_spoil_a_file(exit_code: u8, options: Options) -> Bool {
+  some(stderr) = known_stat("/dev/stderr") else return false
+  if stderr.kind is not :file or (exit_code == 2 and stderr.size == 0) { return false }
+
+  leads_to(options.file.path(), stderr)
+    or leads_to(options.out.path(), stderr)
+    or (options.errors is some(errors) and leads_to(errors.path(), stderr))
+}
+
+fn leads_to(path: Path, file: io.Stat) -> Bool {
+  known_stat(path) is some(stat) and stat.is_same_file(file)
+}
+
+// A path that can't be looked up is often what the message is about, so it doesn't hold that back.
+fn known_stat(path: Path) -> io.Stat? {
+  io.stat(path) catch _ { none }
 }
 
 fn main() -> u8 {
@@ -315,7 +337,7 @@ fn main() -> u8 {
       or calibration.parse failed _
       or any cli.read<Options>(_, _, _, _, _) returned options {
         (io.is_same_file(options.file.path(), stdout_path()) returned true
-            and any io.stat(path) returned found { path == stdout_path() and is_regular(found) })
+            and is_regular_file(stdout_path()) returned true)
           or io.is_same_file(options.file.path(), options.out.path()) returned true
           or is_found_shared(options.out.path(), stdout_path())
           or cannot_be_saved_whole(options.out.path()) returned true
@@ -331,7 +353,7 @@ fn main() -> u8 {
   claim if cli.read never failed {
     (result > 2)
         == (io.is_same_file failed _
-          or io.stat failed _
+          or is_regular_file failed _
           or are_one_new_file failed _
           or cannot_be_saved_whole failed _
           or io.save failed _
@@ -343,8 +365,8 @@ fn main() -> u8 {
   options = cli.read<Options>("zoomtable") catch e { return cli.report(e) }
   is_complete = run(options) catch failure {
     return match failure {
-      :bad_input(message) => report_error(2, message)
-      :write_failed(message) => report_error(3, message)
+      :bad_input(message) => report_error(2, message, options)
+      :write_failed(message) => report_error(3, message, options)
     }
   }
 
