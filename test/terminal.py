@@ -56,3 +56,9 @@ def check(line, expected, typed=b""):
 # The calibration can be typed at the terminal that shows the report.
 for name in ("/dev/stdin", "/dev/tty", "$(tty)"):
     check(f"{name} -o table", (0, REPORT, {"table": TABLE}), typed=LENS + b"\x04" * 2)
+
+TABLE_REFUSED = (2, b"zoomtable: the table and the report would go to the same place\n", {})
+LIST_REFUSED = (2, b"zoomtable: --errors: the list and the report would go to the same place\n", {})
+
+check("lens.csv -o /dev/tty", TABLE_REFUSED)
+check("lens.csv -o table --errors /dev/tty", LIST_REFUSED)
