@@ -12,6 +12,7 @@ Worst errors in the table:
   determinant 0 at wide (slot 0), bound 0
   back focus  0 at wide (slot 0), bound 0
 """
+LIST = b"slot,position,status,determinant,back_focus\n0,wide,stored,0,0\n"
 TOP = os.getcwd()
 
 
@@ -60,5 +61,16 @@ for name in ("/dev/stdin", "/dev/tty", "$(tty)"):
 TABLE_REFUSED = (2, b"zoomtable: the table and the report would go to the same place\n", {})
 LIST_REFUSED = (2, b"zoomtable: --errors: the list and the report would go to the same place\n", {})
 
-check("lens.csv -o /dev/tty", TABLE_REFUSED)
-check("lens.csv -o table --errors /dev/tty", LIST_REFUSED)
+NAMES = ["/dev/tty", "//dev/./tty", "link", "/dev/fd/3", "/dev/fd/4"]
+NAMES += ["$(tty)", "/dev/stdin", "/dev/stderr"]
+OPENED = "3>/dev/tty 4>$(tty)"
+
+# By any name for the terminal, it shows the report or the list, and never both.
+for name in NAMES:
+    check(f"lens.csv -o {name} {OPENED}", TABLE_REFUSED)
+    check(f"lens.csv -o table --errors {name} {OPENED}", LIST_REFUSED)
+    check(f"lens.csv -o table --errors {name} {OPENED} >report", (0, LIST, {"table": TABLE, "report": REPORT}))
+
+check("lens.csv -o table --errors /dev/tty >/dev/tty", LIST_REFUSED)
+check("lens.csv -o table --errors /dev/tty >/dev/null", (0, LIST, {"table": TABLE}))
+check("lens.csv -o /dev/null --errors /dev/null", (0, REPORT, {}))
