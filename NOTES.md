@@ -65,6 +65,8 @@ With a plane P, the true matrix is the file's, moved to (a + Pc, b + Pd, c, d) w
 - A malformed row, or a file with no positions, stops the run before the table is touched.
 - The table can't go to the standard output, by any name, since the report goes there. Both may go
   to /dev/null.
+- /dev/tty counts as the standard output whenever that's a terminal, even a different one. The
+  reverse isn't noticed: after `>/dev/tty`, that terminal is only known by that name.
 - If the standard output is the calibration file, by any name, the run stops with exit code 2, even
   if the file is malformed. That's only for a regular file, so one terminal can be both.
 - If the standard error is a regular file that's also the calibration file, the table or the list,

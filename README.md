@@ -125,6 +125,9 @@ leaves out its message, and only gives its exit code. The exception is an empty 
 `2>table.bin`, which gets the reason for an exit code of 2. That doesn't cover a mistake in the
 options, when the files aren't known yet, or a message from Stet itself, as when memory runs out.
 
+The table and the list can't go to the standard output, and `/dev/tty` counts as that whenever it's a
+terminal. With the report sent to a file, `--errors /dev/tty` shows the list.
+
 Any output may go to `/dev/null`. A pipe as the table or the list gives exit code 3.
 
 ## What's proved

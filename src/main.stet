@@ -62,10 +62,10 @@ claim never uses Stdout except [io.write_stdout, cli.read, cli.report]
 claim before io.save(path, _, _) { cannot_be_saved_whole(path) returned false }
 
 // Rules 8 and 16. The table, the list and the report each have a place of their own.
-claim before save_table(path, _) { is_apart_from(path, stdout_path()) }
+claim before save_table(path, _) { is_apart_from_report(path) }
 
 claim before save_list(path, _) {
-  is_apart_from(path, stdout_path()) and any cli.read<Options>(_, _, _, _, _) returned options {
+  is_apart_from_report(path) and any cli.read<Options>(_, _, _, _, _) returned options {
     is_apart_from(path, options.out.path())
   }
 }
@@ -135,6 +135,12 @@ spec fn is_apart_from(path: Path, other: Path) -> Bool {
   io.is_same_file(path, other) returned false or io.is_same_file(path, null_path()) returned true
 }
 
+spec fn is_apart_from_report(path: Path) -> Bool {
+  is_apart_from(path, stdout_path())
+    and (Terminal.is_terminal(:output) returned false
+      or io.is_same_file(path, terminal_path()) returned false)
+}
+
 // A terminal can be both, since it keeps nothing. So this is only about regular files.
 spec fn is_stdout_apart_from_calibration() -> Bool {
   any cli.read<Options>(_, _, _, _, _) returned options {
@@ -145,6 +151,12 @@ spec fn is_stdout_apart_from_calibration() -> Bool {
 
 spec fn is_found_shared(path: Path, other: Path) -> Bool {
   io.is_same_file(path, other) returned true and io.is_same_file(path, null_path()) returned false
+}
+
+spec fn is_found_with_report(path: Path) -> Bool {
+  is_found_shared(path, stdout_path())
+    or (Terminal.is_terminal(:output) returned true
+      and io.is_same_file(path, terminal_path()) returned true)
 }
 
 spec fn bounds_in(options: Options) -> Errors {
@@ -198,7 +210,7 @@ fn check_destination(out: Path, file: Path) {
     fail Failure.bad_input("the table would overwrite the calibration file")
   }
 
-  if is_shared_with(out, stdout_path()) {
+  if is_shared_with_report(out) {
     fail Failure.bad_input("the table and the report would go to the same place")
   }
 
@@ -213,7 +225,7 @@ fn check_list_destination(list: Path, out: Path, file: Path) {
     fail Failure.bad_input("--errors: the list would overwrite the calibration file")
   }
 
-  if is_shared_with(list, stdout_path()) {
+  if is_shared_with_report(list) {
     fail Failure.bad_input("--errors: the list and the report would go to the same place")
   }
 
@@ -252,6 +264,12 @@ fn is_regular_file(path: Path) -> Bool { io.stat(path) is some(stat) and stat.ki
 // Any number of things can be thrown away in one place.
 fn is_shared_with(path: Path, other: Path) -> Bool {
   io.is_same_file(path, other) and not io.is_same_file(path, null_path())
+}
+
+// /dev/tty is a device of its own, which stands for the user's terminal.
+fn is_shared_with_report(path: Path) -> Bool {
+  is_shared_with(path, stdout_path())
+    or (Terminal.is_terminal(:output) and io.is_same_file(path, terminal_path()))
 }
 
 // Whether two saves would create the same file. A save follows a link that leads to nothing yet.
@@ -295,6 +313,7 @@ fn save_list(path: Path, list: [u8]) {
 
 // These are functions so that the claims can name them.
 fn stdout_path() -> Path { "/dev/stdout" }
+fn terminal_path() -> Path { "/dev/tty" }
 fn null_path() -> Path { "/dev/null" }
 
 fn report_error(exit_code: u8, message: Str, options: Options) -> u8 {
@@ -339,11 +358,11 @@ fn main() -> u8 {
         (io.is_same_file(options.file.path(), stdout_path()) returned true
             and is_regular_file(stdout_path()) returned true)
           or io.is_same_file(options.file.path(), options.out.path()) returned true
-          or is_found_shared(options.out.path(), stdout_path())
+          or is_found_with_report(options.out.path())
           or cannot_be_saved_whole(options.out.path()) returned true
           or (options.errors is some(errors)
             and (io.is_same_file(options.file.path(), errors.path()) returned true
-              or is_found_shared(errors.path(), stdout_path())
+              or is_found_with_report(errors.path())
               or cannot_be_saved_whole(errors.path()) returned true
               or is_found_shared(errors.path(), options.out.path())
               or are_one_new_file(errors.path(), options.out.path()) returned true))
