@@ -31,8 +31,9 @@ four NaNs (0x7e00), so if the controller can't test for NaN, don't load a table 
 The controller has to read subnormal numbers, and work in more than 16 bits: the bounds are on the
 stored matrix, and don't cover rounding in the controller's own arithmetic.
 
-**The exit code** is 0 if every position was stored, 1 if any failed, 2 for bad input or options,
-and 3 if the table, the report or the list of errors couldn't be written.
+**The exit code** is 0 if every position was stored, 1 if any failed, 2 for bad input or options or
+a place that the output can't go, and 3 if the table, the report or the list of errors couldn't be
+written.
 
 A matrix can be rounded in 16 ways. They're ranked by the sensitivity of the two properties to each
 entry, and the first that meets both bounds in exact arithmetic is stored. 65,536 positions take
@@ -115,7 +116,10 @@ nothing saved. Give the file's own name instead, or a link to that.
   `/proc/self/fd/3`, however that's spelled, or by a link to one of those.
 - Any other regular file, old or new, whose name begins with `/dev/`, such as `/dev/fd/4/table.bin`.
   Files in `/dev/shm` are fine.
-- A file that's named by a link that isn't safe to follow, such as another user's in /tmp.
+- An old file that's named by a link that Stet won't follow, such as another user's in /tmp.
+
+A few roundabout names, such as `/proc/thread-self/fd/3`, can't be followed at all. They give exit
+code 3, and leave the file as it was.
 
 Nothing goes into the calibration file. Sending the report there, as with `>> lens.csv`, gives exit
 code 2, though you can type the calibration at the terminal that shows the report.
@@ -178,12 +182,15 @@ moved to it.
 - It changes no file except by one save of the table and, with `--errors`, one of the list, each to
   the path that you named. It prints the report only after those saves.
 - Before each save, it checks that the path isn't the calibration file, the standard output or the
-  other output. Any output may go to /dev/null.
+  other output, and that its name isn't one of those that are refused. /dev/tty counts as the
+  standard output if that's a terminal. Any output may go to /dev/null.
+- Before it saves anything or prints the report, it checks that the standard output isn't the
+  calibration file, if that's a regular file.
 - With valid options, the exit code means:
   - 0: every slot holds a matrix, the table was saved, and the report was printed.
   - 1: the same, but a slot has NaNs.
-  - 2: nothing was saved, because the file couldn't be read or was refused, or an output's path
-    failed that check.
+  - 2: nothing was saved, because the file couldn't be read or was refused, or an output failed one
+    of those checks.
   - 3: a path couldn't be looked up, a save failed, the report couldn't be printed, or the saved
     list turned out to be in the table's place.
 
@@ -201,13 +208,16 @@ moved to it.
   listed as failed, which position it names as the worst, and the reason that it gives for an entry
   beyond ±65,504.
 - The rest of the list: that each row has its position's name, quoted so that it stays in its
-  column, that its figures are the report's, and that the message names `--errors` if the list can't
-  be written.
-- That a failed save, a crash or a power loss leaves each file whole, either old or new. That needs
-  a regular file that isn't named through /dev, as `/dev/fd/3` is (see REVIEWS.md). A power loss
-  also needs a disk with a journal, which a FAT memory card doesn't have.
-- That the check on paths gives the right answer: it recognizes a file by its other names, such as
-  links, even if the table isn't there yet, and doesn't take two files for one.
+  column, that its figures are the report's, and that a message about a path names `--errors` just
+  when it's the list's.
+- That a failed save, a crash or a power loss leaves each file whole, either old or new. A power
+  loss needs a disk with a journal, which a FAT memory card doesn't have. And a regular file that's
+  kept in /dev itself, as only root can do, is written in place if its name gets there by `..`, the
+  working folder or a link to a folder.
+- That the checks on paths give the right answers: they recognize a file by its other names, such as
+  links, even if the table isn't there yet, don't take two files for one, and refuse the names under
+  which a save isn't whole.
+- That no message is added to the calibration file, the table or the list.
 - That the proofs give bits the same values as the processor does. test/exact_check.py also checks
   the built program's tables, reports and lists against Python's exact fractions, on odd matrices
   and planes, and on bounds within a bit of what can be achieved.
