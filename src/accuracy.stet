@@ -27,7 +27,7 @@ pub spec fn determinant_is_within(truth: Moved, stored: Matrix<F16>, bound: F64)
   ratio_is_within(got - wanted, one() * one(), bound)
 }
 
-// Rules 3 and 11: the controller's P - A/C differs from the file's -a/c by no more than the bound.
+// Rule 3: the controller's P - A/C differs from the file's -a/c by no more than the bound.
 pub spec fn back_focus_is_within(truth: Moved, stored: Matrix<F16>, bound: F64) -> Bool {
   opaque
   (a, c) = (f64_value(truth.original.a), f64_value(truth.original.c))

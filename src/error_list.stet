@@ -29,7 +29,7 @@ spec fn are_rows_of(
   }
 }
 
-// Rules 14 and 15. A row has its outcome's status, and fair figures for that outcome's errors.
+// Rules 6 and 13. A row has its outcome's status, and fair figures for that outcome's errors.
 spec fn is_row_of(
   line: [u8],
   slot: Int,

@@ -53,15 +53,15 @@ claim before save_list(path, _) {
   }
 }
 
-// Rule 19. Nor does the report go there, and a run that would send it there saves nothing.
+// Rule 7. Nor does the report go there, and a run that would send it there saves nothing.
 claim before io.write_stdout(_) { is_stdout_apart_from_calibration() }
 claim before io.save(_, _, _) { is_stdout_apart_from_calibration() }
 claim never uses Stdout except [io.write_stdout, cli.read, cli.report]
 
-// Rule 18. A save is only atomic under some names.
+// Rule 7. A save is only atomic under some names.
 claim before io.save(path, _, _) { cannot_be_saved_whole(path) returned false }
 
-// Rules 8 and 16. The table, the list and the report each have a place of their own.
+// Rules 8 and 14. The table, the list and the report each have a place of their own.
 claim before save_table(path, _) { is_apart_from_report(path) }
 
 claim before save_list(path, _) {
@@ -111,7 +111,7 @@ claim before io.write_stdout(report) {
   }
 }
 
-// Rule 16. The table and the report are what `prepare` gives, and it isn't told of the list.
+// Rule 14. The table and the report are what `prepare` gives, and it isn't told of the list.
 claim before save_table(_, table) {
   any output.prepare(_, _, _) returned prepared { table == prepared.table }
 }
@@ -322,7 +322,7 @@ fn report_error(exit_code: u8, message: Str, options: Options) -> u8 {
   io.report(exit_code, "zoomtable: {system.unquoted_line(message)}")
 }
 
-// Rule 20. Whether the standard error is the calibration file, the table or the list. One that's
+// Rule 7. Whether the standard error is the calibration file, the table or the list. One that's
 // empty has nothing to lose, and may be told why the run was refused.
 fn would_message_spoil_a_file(exit_code: u8, options: Options) -> Bool {
   some(stderr) = known_stat("/dev/stderr") else return false

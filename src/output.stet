@@ -11,9 +11,8 @@ import ./rounding { Outcome }
 
 pub data Output { table: List<u8>, report: Text, is_complete: Bool, outcomes: List<Outcome> }
 
-// Rules 1 to 5 and 11, as the controller sees them. Each position's slot has a rounding of its
-// matrix, moved to the table's own plane, that meets both bounds, or is marked because there's
-// none.
+// Rules 1 to 5, as the controller sees them. Each position's slot has a rounding of its matrix,
+// moved to the table's own plane, that meets both bounds, or is marked because there's none.
 pub spec fn is_right_table(table: [u8], positions: [Position], bounds: Errors) -> Bool {
   table.size / 8 == positions.size and every slot, position in positions {
     truth = Moved { original: position.matrix, plane: packing.plane_in(table) }
@@ -60,7 +59,7 @@ pub spec fn is_right_report(
     }
 }
 
-// Rules 14 and 15. The list's rows are those of this table's slots.
+// Rules 6 and 13. The list's rows are those of this table's slots.
 pub spec fn is_right_list(list: [u8], table: [u8], positions: [Position], bounds: Errors) -> Bool {
   any outcomes: List<Outcome> {
     are_outcomes_in(outcomes, table, positions, bounds)

@@ -41,7 +41,7 @@ pub spec fn unstorable_count(positions: [Position], plane: F16, bounds: Errors) 
   })
 }
 
-// Rule 12, for a plane that's chosen.
+// Rule 11: a plane that's chosen is no worse than none. One that's given is used as it is.
 pub spec fn is_answer_to(
   request: Request,
   plane: F16,

@@ -16,7 +16,7 @@ test nearest_bits {
   -3e-8             => 0x8001
 }
 
-// Rule 13 rests on this. The report writes a plane as a Request does.
+// Rule 12 rests on this. The report writes a plane as a Request does.
 test "every plane reads back from its text" {
   for bits in 0..=0xffff {
     plane = F16.from_bits(u16(bits))
