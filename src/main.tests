@@ -703,3 +703,116 @@ test "two runs at once that share a list leave one run's list, whole" with scena
     check_concurrent("{tight} {listing}", "{other} {listing}")
   })
 }
+
+const two_positions = """
+  35mm,1.7,35.0,-0.02857142857142857,0.0
+  50mm,1.4,20.0,-0.02,0.4285714285714286
+  """
+
+test "a file as a spreadsheet would save it is read by its columns' names" with scenarios {
+  with_tool(() => {
+    lines = [
+      "\u{feff}D, C,note,B,A,Position",
+      "0.4285714285714286,-2e-2,bench,+20, 1.4 , 50mm ",
+      "",
+      "0,-0.02857142857142857,,35,1.7,35mm",
+    ]
+    write_file("lens.csv", lines.join("\r\n"))
+    stdout = """
+      Stored 2 of 2 positions.
+      Worst errors in the table:
+        determinant 0.00029 at 35mm (slot 1), bound 0.001
+        back focus  0.0105 at 35mm (slot 1), bound 0.03
+
+      """
+    expect run_command("lens.csv -o table --det-bound 0.001 --focus-bound 0.03")
+      == CommandResult { stdout }
+  })
+}
+
+test "repeated positions each have a slot, and the first is named as the worst" with scenarios {
+  with_tool(() => {
+    rows = """
+      huge,1.0,70000.0,0.0,1.0
+      in,1.7,35.0,-0.02857142857142857,0.0
+      weak,1.0,0.0,1e-09,1.0
+      in,1.7,35.0,-0.02857142857142857,0.0
+      weak,1.0,0.0,1e-09,1.0
+      """
+    stdout = """
+      Stored 2 of 5 positions.
+      FAILED huge (slot 0): an entry is outside -65504 to 65504
+      FAILED weak (slot 2): no rounding meets both bounds (best try: determinant 0, back focus 984000000)
+      FAILED weak (slot 4): no rounding meets both bounds (best try: determinant 0, back focus 984000000)
+      Worst errors in the table:
+        determinant 0.00029 at in (slot 1), bound 0.001
+        back focus  0.0105 at in (slot 1), bound 0.03
+      Worst errors, counting failures:
+        determinant 0.00029 at in (slot 1), bound 0.001
+        back focus  984000000 at weak (slot 2), bound 0.03
+
+      """
+    expect run_on(rows, "0.001", "0.03", "") == CommandResult { exit_code: 1, stdout }
+  })
+}
+
+test "an error that only just meets its bound is shown as the bound" with scenarios {
+  with_tool(() => {
+    stdout = """
+      Stored 1 of 1 position.
+      Worst errors in the table:
+        determinant 0.0002442 at middle (slot 0), bound 0.0002442
+        back focus  0.0078125 at middle (slot 0), bound 0.0078125
+
+      """
+    expect run_on("middle,1.000244140625,0.0,-0.03125,1.0", "0.0002442", "0.0078125", "")
+      == CommandResult { stdout }
+  })
+}
+
+test "a position that the plane moves out of range is listed with no errors" with scenarios {
+  with_tool(() => {
+    stdout = """
+      Stored 0 of 1 position.
+      Plane: 1000
+      FAILED far\u{fffd}out (slot 0): an entry is outside -65504 to 65504
+
+      """
+    expect run_on("far\u{1b}out,1.0,65000.0,-0.25,1.0", "1", "1", "--plane 1000 {listing}")
+      == CommandResult { exit_code: 1, stdout }
+    expect read_file("errors.csv") == """
+      slot,position,status,determinant,back_focus
+      0,far\u{fffd}out,out of range,,
+
+      """
+  })
+}
+
+test "the input is checked first, then the table's place, the list's and the saves" with scenarios {
+  with_tool(() => {
+    (rows, outputs, message) = each(
+      ("35mm,1,7,35,0,-0,0286,0", "-o lens.csv", "line 2: expected 5 cells, but found 8"),
+      (
+        two_positions,
+        "-o ./lens.csv --errors lens.csv",
+        "the table would overwrite the calibration file",
+      ),
+      (
+        two_positions,
+        "-o new.bin --errors ./new.bin",
+        "--errors: the list and the table would go to the same place",
+      ),
+      (
+        two_positions,
+        "-o missing/table.bin --errors ./lens.csv",
+        "--errors: the list would overwrite the calibration file",
+      ),
+    )
+
+    text = "position,a,b,c,d\n{rows}\n"
+    write_file("lens.csv", text)
+    expect run_command("lens.csv {outputs} --det-bound 0.001 --focus-bound 0.03")
+      == refused(message)
+    expect read_file("lens.csv") == text and read_file("new.bin") is none
+  })
+}
