@@ -1,4 +1,6 @@
 // zoomtable FILE --out TABLE --det-bound ERROR --focus-bound ERROR [--plane Z|auto] [--errors FILE]
+part destinations, messages, main_rules
+
 import cli
 import file_details
 import io
@@ -31,8 +33,110 @@ Options is cli.Cli {
   errors as "--errors FILE"
 }
 
-// The ways that a run can stop early. Each one holds the message for the user.
-type Failure = bad_input(Text) | write_failed(Text)
+fn main() -> u8 {
+  // 0 and 1 both mean that the table was saved and reported, and 1 that it has a failed position.
+  claim if result <= 1 and cli.read never failed {
+    io.write_stdout returned _
+      and any save_table(_, table) returned _ { (result == 0) == output.has_no_mark(table) }
+  }
+
+  // It only stops early for a cause, and bad input leaves the table and the list alone.
+  claim if result == 2 { io.save never called }
+  claim if result == 2 and cli.read never failed {
+    io.read_text failed _
+      or calibration.parse failed _
+      or any cli.read<Options>(_, _, _, _, _) returned options {
+        (io.is_same_file(options.file.path(), stdout_path()) returned true
+            and is_regular_file(stdout_path()) returned true)
+          or io.is_same_file(options.file.path(), options.out.path()) returned true
+          or is_found_with_report(options.out.path())
+          or cannot_be_saved_whole(options.out.path()) returned true
+          or (options.errors is some(errors)
+            and (io.is_same_file(options.file.path(), errors.path()) returned true
+              or is_found_with_report(errors.path())
+              or cannot_be_saved_whole(errors.path()) returned true
+              or is_found_shared(errors.path(), options.out.path())
+              or are_one_new_file(errors.path(), options.out.path()) returned true))
+      }
+  }
+
+  claim if cli.read never failed {
+    (result > 2)
+        == (io.is_same_file failed _
+          or is_regular_file failed _
+          or are_one_new_file failed _
+          or cannot_be_saved_whole failed _
+          or io.save failed _
+          or io.write_stdout failed _
+          or (save_list returned _ and is_shared_with returned true))
+      and result <= 3
+  }
+
+  options = cli.read<Options>("zoomtable") catch e { return cli.report(e) }
+  is_complete = run(options) catch failure {
+    return match failure {
+      :bad_input(message) => report_error(2, message, options)
+      :write_failed(message) => report_error(3, message, options)
+    }
+  }
+
+  if is_complete { 0 } else { 1 }
+}
+
+// Returns whether every position was stored.
+fn run(options: Options) -> Bool {
+  (file, out) = (options.file.path(), options.out.path())
+  text = io.read_text(file) catch e { fail Failure.bad_input("{e}") }
+  check_report_destination(file) catch io.Error(e) { fail Failure.write_failed("{e}") }
+  positions = calibration.parse(text) catch e { fail Failure.bad_input("{e}") }
+  check_destination(out, file) catch io.Error(e) { fail Failure.write_failed("{e}") }
+  if options.errors is some(errors) {
+    check_list_destination(errors.path(), out, file) catch io.Error(e) {
+      fail lookup_failure(e, errors.path())
+    }
+  }
+
+  bounds = Errors { determinant: options.det_bound, back_focus: options.focus_bound }
+  prepared = output.prepare(positions, bounds, options.plane)
+
+  // The list goes first, so that the table is left alone if it can't be written.
+  if options.errors is some(errors) {
+    list = error_list.text(positions, prepared.outcomes, bounds)
+    save_list(errors.path(), list) catch e { fail list_failure("{e}") }
+
+    // On a disk that ignores case, two new names can turn out to be one file.
+    is_shared = is_shared_with(errors.path(), out) catch e { fail lookup_failure(e, errors.path()) }
+    if is_shared { fail list_failure("the table would overwrite the list") }
+  }
+
+  save_table(out, prepared.table) catch e { fail Failure.write_failed("{e}") }
+  io.write_stdout(prepared.report) catch e {
+    fail Failure.write_failed("the table was written, but the report was lost: {e}")
+  }
+
+  prepared.is_complete
+}
+
+// These two are separate so that the claims can tell the saves apart.
+fn save_table(path: Path, table: [u8]) {
+  claim before io.save(to, bytes, is_durable) {
+    to == path and bytes == table and is_durable and io.save never called
+  }
+
+  claim succeeds == (io.save returned _)
+
+  io.save(path, table)
+}
+
+fn save_list(path: Path, list: [u8]) {
+  claim before io.save(to, bytes, is_durable) {
+    to == path and bytes == list and is_durable and io.save never called
+  }
+
+  claim succeeds == (io.save returned _)
+
+  io.save(path, list)
+}
 
 // Rule 7. All that changes a file is one atomic save of the table, and one of the list if it's
 // asked for, each to a path that was found not to be the input.
@@ -128,266 +232,4 @@ claim before output.prepare(positions, bounds, request) {
         and identical(request, options.plane)
     }
   }
-}
-
-// The paths were found to be two files, or else what goes there is being thrown away.
-spec fn is_apart_from(path: Path, other: Path) -> Bool {
-  io.is_same_file(path, other) returned false or io.is_same_file(path, null_path()) returned true
-}
-
-spec fn is_apart_from_report(path: Path) -> Bool {
-  is_apart_from(path, stdout_path())
-    and (Terminal.is_terminal(:output) returned false
-      or io.is_same_file(path, terminal_path()) returned false)
-}
-
-// A terminal can be both, since it keeps nothing. So this is only about regular files.
-spec fn is_stdout_apart_from_calibration() -> Bool {
-  any cli.read<Options>(_, _, _, _, _) returned options {
-    io.is_same_file(options.file.path(), stdout_path()) returned false
-      or is_regular_file(stdout_path()) returned false
-  }
-}
-
-spec fn is_found_shared(path: Path, other: Path) -> Bool {
-  io.is_same_file(path, other) returned true and io.is_same_file(path, null_path()) returned false
-}
-
-spec fn is_found_with_report(path: Path) -> Bool {
-  is_found_shared(path, stdout_path())
-    or (Terminal.is_terminal(:output) returned true
-      and io.is_same_file(path, terminal_path()) returned true)
-}
-
-spec fn bounds_in(options: Options) -> Errors {
-  Errors { determinant: options.det_bound, back_focus: options.focus_bound }
-}
-
-// Returns whether every position was stored.
-fn run(options: Options) -> Bool {
-  (file, out) = (options.file.path(), options.out.path())
-  text = io.read_text(file) catch e { fail Failure.bad_input("{e}") }
-  check_report_destination(file) catch io.Error(e) { fail Failure.write_failed("{e}") }
-  positions = calibration.parse(text) catch e { fail Failure.bad_input("{e}") }
-  check_destination(out, file) catch io.Error(e) { fail Failure.write_failed("{e}") }
-  if options.errors is some(errors) {
-    check_list_destination(errors.path(), out, file) catch io.Error(e) {
-      fail lookup_failure(e, errors.path())
-    }
-  }
-
-  bounds = Errors { determinant: options.det_bound, back_focus: options.focus_bound }
-  prepared = output.prepare(positions, bounds, options.plane)
-
-  // The list goes first, so that the table is left alone if it can't be written.
-  if options.errors is some(errors) {
-    list = error_list.text(positions, prepared.outcomes, bounds)
-    save_list(errors.path(), list) catch e { fail list_failure("{e}") }
-
-    // On a disk that ignores case, two new names can turn out to be one file.
-    is_shared = is_shared_with(errors.path(), out) catch e { fail lookup_failure(e, errors.path()) }
-    if is_shared { fail list_failure("the table would overwrite the list") }
-  }
-
-  save_table(out, prepared.table) catch e { fail Failure.write_failed("{e}") }
-  io.write_stdout(prepared.report) catch e {
-    fail Failure.write_failed("the table was written, but the report was lost: {e}")
-  }
-
-  prepared.is_complete
-}
-
-// The calibration may still be typed at the terminal that shows the report.
-fn check_report_destination(file: Path) {
-  if io.is_same_file(file, stdout_path()) and is_regular_file(stdout_path()) {
-    fail Failure.bad_input("the report would go to the calibration file")
-  }
-}
-
-// Refuses a place for the table that the run needs for something else, or that isn't safe.
-fn check_destination(out: Path, file: Path) {
-  if io.is_same_file(file, out) {
-    fail Failure.bad_input("the table would overwrite the calibration file")
-  }
-
-  if is_shared_with_report(out) {
-    fail Failure.bad_input("the table and the report would go to the same place")
-  }
-
-  if cannot_be_saved_whole(out) {
-    fail Failure.bad_input("the table can't be saved whole under that name")
-  }
-}
-
-// The same, for the list.
-fn check_list_destination(list: Path, out: Path, file: Path) {
-  if io.is_same_file(file, list) {
-    fail Failure.bad_input("--errors: the list would overwrite the calibration file")
-  }
-
-  if is_shared_with_report(list) {
-    fail Failure.bad_input("--errors: the list and the report would go to the same place")
-  }
-
-  if is_shared_with(list, out) or are_one_new_file(list, out) {
-    fail Failure.bad_input("--errors: the list and the table would go to the same place")
-  }
-
-  if cannot_be_saved_whole(list) {
-    fail Failure.bad_input("--errors: the list can't be saved whole under that name")
-  }
-}
-
-// Whether this names a regular file, old or new, that a save would write in place or couldn't
-// reach. Anything else that's wrong with a path is left for the save to report.
-fn cannot_be_saved_whole(path: Path) -> Bool {
-  some(stat) = io.stat(path) else {
-    return is_new_in_dev(path) catch io.Error { reason: :denied | :not_folder, .. } { false }
-  }
-
-  if stat.kind is not :file { return false }
-
-  target = file_details.resolve_link(path) catch io.Error { reason: :denied, .. } { return true }
-  is_in_dev(target.display())
-}
-
-// No file is made by a save to a descriptor that isn't open, or to a name such as /dev/null/t, for
-// which `stat_no_follow` fails.
-fn is_new_in_dev(path: Path) -> Bool {
-  target = file_details.resolve_link(path)
-  name = target.display()
-  is_in_dev(name) and not is_descriptor(name) and io.stat_no_follow(target) is none
-}
-
-fn is_regular_file(path: Path) -> Bool { io.stat(path) is some(stat) and stat.kind is :file }
-
-// Any number of things can be thrown away in one place.
-fn is_shared_with(path: Path, other: Path) -> Bool {
-  io.is_same_file(path, other) and not io.is_same_file(path, null_path())
-}
-
-// /dev/tty is a device of its own, which stands for the user's terminal.
-fn is_shared_with_report(path: Path) -> Bool {
-  is_shared_with(path, stdout_path())
-    or (Terminal.is_terminal(:output) and io.is_same_file(path, terminal_path()))
-}
-
-// Whether two saves would create the same file. A save follows a link that leads to nothing yet.
-// A failure names the path as it was given, and not where it leads.
-fn are_one_new_file(first: Path, second: Path) -> Bool {
-  if io.stat(first) is not none or io.stat(second) is not none { return false }
-
-  (one, other) = (file_details.resolve_link(first), file_details.resolve_link(second))
-  (io.is_within(one, other) and io.is_within(other, one)) catch e {
-    fail io.error(if e.path == one.display() { first } else { second }, e.reason)
-  }
-}
-
-// When the list's path is compared with another, either of them may be at fault.
-fn lookup_failure(error: io.Error, list: Path) -> Failure {
-  if error.path == list.display() { list_failure("{error}") } else { :write_failed("{error}") }
-}
-
-fn list_failure(reason: Str) -> Failure { :write_failed("--errors: {reason}") }
-
-// These two are separate so that the claims can tell the saves apart.
-fn save_table(path: Path, table: [u8]) {
-  claim before io.save(to, bytes, is_durable) {
-    to == path and bytes == table and is_durable and io.save never called
-  }
-
-  claim succeeds == (io.save returned _)
-
-  io.save(path, table)
-}
-
-fn save_list(path: Path, list: [u8]) {
-  claim before io.save(to, bytes, is_durable) {
-    to == path and bytes == list and is_durable and io.save never called
-  }
-
-  claim succeeds == (io.save returned _)
-
-  io.save(path, list)
-}
-
-// These are functions so that the claims can name them.
-fn stdout_path() -> Path { "/dev/stdout" }
-fn terminal_path() -> Path { "/dev/tty" }
-fn null_path() -> Path { "/dev/null" }
-
-fn report_error(exit_code: u8, message: Str, options: Options) -> u8 {
-  if would_message_spoil_a_file(exit_code, options) { return exit_code }
-
-  io.report(exit_code, "zoomtable: {system.unquoted_line(message)}")
-}
-
-// Rule 7. Whether the standard error is the calibration file, the table or the list. One that's
-// empty has nothing to lose, and may be told why the run was refused.
-fn would_message_spoil_a_file(exit_code: u8, options: Options) -> Bool {
-  some(stderr) = known_stat("/dev/stderr") else return false
-  if stderr.kind is not :file or (exit_code == 2 and stderr.size == 0) { return false }
-
-  leads_to(options.file.path(), stderr)
-    or leads_to(options.out.path(), stderr)
-    or (options.errors is some(errors) and leads_to(errors.path(), stderr))
-}
-
-fn leads_to(path: Path, file: io.Stat) -> Bool {
-  known_stat(path) is some(stat) and stat.is_same_file(file)
-}
-
-// A path that can't be looked up is often what the message is about, so it doesn't hold that back.
-fn known_stat(path: Path) -> io.Stat? {
-  io.stat(path) catch _ { none }
-}
-
-fn main() -> u8 {
-  // 0 and 1 both mean that the table was saved and reported, and 1 that it has a failed position.
-  claim if result <= 1 and cli.read never failed {
-    io.write_stdout returned _
-      and any save_table(_, table) returned _ { (result == 0) == output.has_no_mark(table) }
-  }
-
-  // It only stops early for a cause, and bad input leaves the table and the list alone.
-  claim if result == 2 { io.save never called }
-  claim if result == 2 and cli.read never failed {
-    io.read_text failed _
-      or calibration.parse failed _
-      or any cli.read<Options>(_, _, _, _, _) returned options {
-        (io.is_same_file(options.file.path(), stdout_path()) returned true
-            and is_regular_file(stdout_path()) returned true)
-          or io.is_same_file(options.file.path(), options.out.path()) returned true
-          or is_found_with_report(options.out.path())
-          or cannot_be_saved_whole(options.out.path()) returned true
-          or (options.errors is some(errors)
-            and (io.is_same_file(options.file.path(), errors.path()) returned true
-              or is_found_with_report(errors.path())
-              or cannot_be_saved_whole(errors.path()) returned true
-              or is_found_shared(errors.path(), options.out.path())
-              or are_one_new_file(errors.path(), options.out.path()) returned true))
-      }
-  }
-
-  claim if cli.read never failed {
-    (result > 2)
-        == (io.is_same_file failed _
-          or is_regular_file failed _
-          or are_one_new_file failed _
-          or cannot_be_saved_whole failed _
-          or io.save failed _
-          or io.write_stdout failed _
-          or (save_list returned _ and is_shared_with returned true))
-      and result <= 3
-  }
-
-  options = cli.read<Options>("zoomtable") catch e { return cli.report(e) }
-  is_complete = run(options) catch failure {
-    return match failure {
-      :bad_input(message) => report_error(2, message, options)
-      :write_failed(message) => report_error(3, message, options)
-    }
-  }
-
-  if is_complete { 0 } else { 1 }
 }
