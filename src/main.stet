@@ -6,7 +6,7 @@ import file_details
 import io
 import system
 import ./accuracy { Errors }
-import ./calibration
+import ./calibration { Position }
 import ./device_names { is_descriptor, is_in_dev }
 import ./error_list
 import ./output
@@ -42,35 +42,8 @@ fn main() -> u8 {
 
   // It only stops early for a cause, and bad input leaves the table and the list alone.
   claim if result == 2 { io.save never called }
-  claim if result == 2 and cli.read never failed {
-    io.read_text failed _
-      or calibration.parse failed _
-      or any cli.read<Options>(_, _, _, _, _) returned options {
-        (io.is_same_file(options.file.path(), stdout_path()) returned true
-            and is_regular_file(stdout_path()) returned true)
-          or io.is_same_file(options.file.path(), options.out.path()) returned true
-          or is_found_with_report(options.out.path())
-          or cannot_be_saved_whole(options.out.path()) returned true
-          or (options.errors is some(errors)
-            and (io.is_same_file(options.file.path(), errors.path()) returned true
-              or is_found_with_report(errors.path())
-              or cannot_be_saved_whole(errors.path()) returned true
-              or is_found_shared(errors.path(), options.out.path())
-              or are_one_new_file(errors.path(), options.out.path()) returned true))
-      }
-  }
-
-  claim if cli.read never failed {
-    (result > 2)
-        == (io.is_same_file failed _
-          or is_regular_file failed _
-          or are_one_new_file failed _
-          or cannot_be_saved_whole failed _
-          or io.save failed _
-          or io.write_stdout failed _
-          or (save_list returned _ and is_shared_with returned true))
-      and result <= 3
-  }
+  claim if result == 2 and cli.read never failed { found_cause_to_refuse() }
+  claim if cli.read never failed { (result > 2) == found_cause_to_give_up() and result <= 3 }
 
   options = cli.read<Options>("zoomtable") catch e { return cli.report(e) }
   is_complete = run(options) catch failure {
@@ -138,98 +111,43 @@ fn save_list(path: Path, list: [u8]) {
   io.save(path, list)
 }
 
-// Rule 7. All that changes a file is one atomic save of the table, and one of the list if it's
-// asked for, each to a path that was found not to be the input.
+// The claims from here on are about a whole run, so Stet needs them in this file. Their terms are
+// defined in main_rules.stet.
+
+// Rule 7: my files stay whole. Only these saves change a file, each under a name that makes it
+// atomic, and nothing is saved or printed if the report would go to the calibration file.
 claim never uses files except [files.read, io.save]
 claim never uses io.save except [save_table, save_list]
-
-claim before save_table(path, _) {
-  save_table never called and any cli.read<Options>(_, _, _, _, _) returned options {
-    path == options.out.path() and io.is_same_file(options.file.path(), path) returned false
-  }
-}
-
-claim before save_list(path, _) {
-  save_list never called and any cli.read<Options>(_, _, _, _, _) returned options {
-    options.errors is some(errors)
-      and path == errors.path()
-      and io.is_same_file(options.file.path(), path) returned false
-  }
-}
-
-// Rule 7. Nor does the report go there, and a run that would send it there saves nothing.
-claim before io.write_stdout(_) { is_stdout_apart_from_calibration() }
-claim before io.save(_, _, _) { is_stdout_apart_from_calibration() }
 claim never uses Stdout except [io.write_stdout, cli.read, cli.report]
-
-// Rule 7. A save is only atomic under some names.
 claim before io.save(path, _, _) { cannot_be_saved_whole(path) returned false }
+claim before io.save(_, _, _) { is_stdout_apart_from_calibration() }
+claim before io.write_stdout(_) { is_stdout_apart_from_calibration() }
 
-// Rules 8 and 14. The table, the list and the report each have a place of their own.
+// Rules 7, 8 and 14: each output has a place of its own. The list is saved at most once, where it
+// was asked for.
+claim before save_list(path, _) { save_list never called and is_list_path(path) }
+claim before save_list(path, _) { is_apart_from_report(path) and is_apart_from_table(path) }
+
+// So is the table. It's compared with the list again once the list is there.
+claim before save_table(path, _) { save_table never called and is_table_path(path) }
 claim before save_table(path, _) { is_apart_from_report(path) }
+claim before save_table(path, _) { is_apart_from_saved_list(path) }
 
-claim before save_list(path, _) {
-  is_apart_from_report(path) and any cli.read<Options>(_, _, _, _, _) returned options {
-    is_apart_from(path, options.out.path())
-  }
-}
+// The table is the right one, and isn't touched until the right list has been saved. By rule 14 the
+// list can't change it, so it's just what `prepare` gave.
+claim before save_table(_, table) { is_table_asked_for(table) }
+claim before save_table(_, table) { is_list_done_for(table) }
 
-// If a list was asked for, the table isn't touched until the right one has been saved.
-claim before save_table(_, table) {
-  any cli.read<Options>(_, _, _, _, _) returned options {
-    options.errors is none or any save_list(_, list) returned _ {
-      any calibration.parse(_) returned positions {
-        output.is_right_list(list, table, positions, bounds_in(options))
-      }
-    }
-  }
-}
-
-// The table doesn't replace that list, going by a check that's made once the list is there.
-claim before save_table(path, _) {
-  after save_list(list_path, _) returned _ { is_apart_from(list_path, path) }
-}
-
-// What's saved is the right table for the file, the bounds and the plane that were asked for.
-claim before save_table(_, table) {
-  any cli.read<Options>(_, _, _, _, _) returned options {
-    any io.read_text(file, _) returned text {
-      any calibration.parse(parsed) returned positions {
-        file == options.file.path()
-          and parsed == text
-          and output.is_right_table(table, positions, bounds_in(options))
-          and output.has_right_plane(table, options.plane, positions, bounds_in(options))
-      }
-    }
-  }
-}
-
-// What's printed is the right report of the table that has been saved.
-claim before io.write_stdout(report) {
-  any cli.read<Options>(_, _, _, _, _) returned options {
-    any calibration.parse(_) returned positions {
-      any save_table(_, table) returned _ {
-        output.is_right_report(report, table, positions, bounds_in(options))
-      }
-    }
-  }
-}
-
-// Rule 14. The table and the report are what `prepare` gives, and it isn't told of the list.
 claim before save_table(_, table) {
   any output.prepare(_, _, _) returned prepared { table == prepared.table }
 }
+
+// The same goes for the report, which isn't printed until its table has been saved.
+claim before io.write_stdout(report) { is_report_of_saved_table(report) }
 
 claim before io.write_stdout(report) {
   any output.prepare(_, _, _) returned prepared { report == prepared.report.bytes }
 }
 
-claim before output.prepare(positions, bounds, request) {
-  any cli.read<Options>(_, _, _, _, _) returned options {
-    any calibration.parse(_) returned parsed {
-      identical(positions, parsed)
-        and identical(bounds, bounds_in(options))
-        and identical(request, options.plane)
-    }
-  }
-}
+// And `prepare` isn't told of the list.
+claim before output.prepare(positions, bounds, request) { are_as_given(positions, bounds, request) }
