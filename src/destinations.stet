@@ -8,59 +8,61 @@ fn check_report_destination(file: Path) {
   }
 }
 
-// Refuses a place for the table that the run needs for something else, or that isn't safe.
-fn check_destination(out: Path, file: Path) {
-  if io.is_same_file(file, out) {
-    fail Failure.bad_input("the table would overwrite the calibration file")
-  }
+fn check_save_destinations(options: Options) {
+  (file, out) = (options.file.path(), options.out.path())
+  table_refusal = refusal("table", out, file) catch e { fail Failure.write_failed("{e}") }
+  if table_refusal is some(reason) { fail Failure.bad_input(reason) }
 
-  if is_shared_with_report(out) {
-    fail Failure.bad_input("the table and the report would go to the same place")
-  }
-
-  if cannot_be_saved_whole(out) {
-    fail Failure.bad_input("the table can't be saved whole under that name")
+  if options.errors is some(errors) {
+    list = errors.path()
+    list_refusal = refusal("list", list, file, table: out) catch e { fail lookup_failure(e, list) }
+    if list_refusal is some(reason) { fail Failure.bad_input(about_list(reason)) }
   }
 }
 
-// The same, for the list.
-fn check_list_destination(list: Path, out: Path, file: Path) {
-  if io.is_same_file(file, list) {
-    fail Failure.bad_input("--errors: the list would overwrite the calibration file")
-  }
-
-  if is_shared_with_report(list) {
-    fail Failure.bad_input("--errors: the list and the report would go to the same place")
-  }
-
-  if is_shared_with(list, out) or are_one_new_file(list, out) {
-    fail Failure.bad_input("--errors: the list and the table would go to the same place")
-  }
-
-  if cannot_be_saved_whole(list) {
-    fail Failure.bad_input("--errors: the list can't be saved whole under that name")
+// Says why the table or the list can't be saved at this path, if the run needs the place for
+// something else or it isn't safe. For the list, pass the table's path too.
+fn refusal(noun: Str, path: Path, calibration_file: Path, table: Path? = none) -> Text? {
+  if io.is_same_file(calibration_file, path) {
+    "the {noun} would overwrite the calibration file"
+  } else if is_shared_with_report(path) {
+    "the {noun} and the report would go to the same place"
+  } else if table is some(out) and (is_shared_with(path, out) or are_one_new_file(path, out)) {
+    "the {noun} and the table would go to the same place"
+  } else if cannot_be_saved_whole(path) {
+    "the {noun} can't be saved whole under that name"
+  } else {
+    none
   }
 }
 
-// Whether this names a regular file, old or new, that a save would write in place or couldn't
-// reach. Anything else that's wrong with a path is left for the save to report.
+// Whether this names a regular file that a save would write in place, or an old one that it
+// couldn't reach. Anything else that's wrong with a path is left for the save to report.
 fn cannot_be_saved_whole(path: Path) -> Bool {
-  some(stat) = io.stat(path) else {
-    return is_new_in_dev(path) catch io.Error { reason: :denied | :not_folder, .. } { false }
+  match io.stat(path) {
+    some(stat) => stat.kind is :file and cannot_replace_whole(path)
+    none => would_create_in_dev(path)
   }
+}
 
-  if stat.kind is not :file { return false }
-
+// Here `:denied` means that the name is a link that a save won't follow, such as /proc/self/fd/3.
+// The file is there, and could be saved under its own name, so it's this name that's refused.
+fn cannot_replace_whole(path: Path) -> Bool {
   target = file_details.resolve_link(path) catch io.Error { reason: :denied, .. } { return true }
   is_in_dev(target.display())
 }
 
-// No file is made by a save to a descriptor that isn't open, or to a name such as /dev/null/t, for
-// which `stat_no_follow` fails.
-fn is_new_in_dev(path: Path) -> Bool {
-  target = file_details.resolve_link(path)
-  name = target.display()
-  is_in_dev(name) and not is_descriptor(name) and io.stat_no_follow(target) is none
+// Here there's no file yet, and a save that can't get to the place won't make one to cut off. It
+// will just fail, and say why. That goes for a link that it won't follow (`:denied`), a name such
+// as /dev/null/t (`:not_folder`) and a descriptor that isn't open.
+fn would_create_in_dev(path: Path) -> Bool {
+  {
+    target = file_details.resolve_link(path)
+    name = target.display()
+    is_in_dev(name) and not is_descriptor(name) and io.stat_no_follow(target) is none
+  } catch io.Error { reason: :denied | :not_folder, .. } {
+    false
+  }
 }
 
 fn is_regular_file(path: Path) -> Bool { io.stat(path) is some(stat) and stat.kind is :file }

@@ -48,8 +48,8 @@ fn main() -> u8 {
   options = cli.read<Options>("zoomtable") catch e { return cli.report(e) }
   is_complete = run(options) catch failure {
     return match failure {
-      :bad_input(message) => report_error(2, message, options)
-      :write_failed(message) => report_error(3, message, options)
+      :bad_input(message) => stop_with_message(2, message, options)
+      :write_failed(message) => stop_with_message(3, message, options)
     }
   }
 
@@ -62,12 +62,7 @@ fn run(options: Options) -> Bool {
   text = io.read_text(file) catch e { fail Failure.bad_input("{e}") }
   check_report_destination(file) catch io.Error(e) { fail Failure.write_failed("{e}") }
   positions = calibration.parse(text) catch e { fail Failure.bad_input("{e}") }
-  check_destination(out, file) catch io.Error(e) { fail Failure.write_failed("{e}") }
-  if options.errors is some(errors) {
-    check_list_destination(errors.path(), out, file) catch io.Error(e) {
-      fail lookup_failure(e, errors.path())
-    }
-  }
+  check_save_destinations(options)
 
   bounds = Errors { determinant: options.det_bound, back_focus: options.focus_bound }
   prepared = output.prepare(positions, bounds, options.plane)

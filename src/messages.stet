@@ -9,9 +9,13 @@ fn lookup_failure(error: io.Error, list: Path) -> Failure {
   if error.path == list.display() { list_failure("{error}") } else { :write_failed("{error}") }
 }
 
-fn list_failure(reason: Str) -> Failure { :write_failed("--errors: {reason}") }
+fn list_failure(reason: Str) -> Failure { :write_failed(about_list(reason)) }
 
-fn report_error(exit_code: u8, message: Str, options: Options) -> u8 {
+// Rule 15: only a message about the list's path names the option.
+fn about_list(reason: Str) -> Text { "--errors: {reason}" }
+
+// Prints the message, unless that would spoil a file, and returns the exit code.
+fn stop_with_message(exit_code: u8, message: Str, options: Options) -> u8 {
   if would_message_spoil_a_file(exit_code, options) { return exit_code }
 
   io.report(exit_code, "zoomtable: {system.unquoted_line(message)}")
