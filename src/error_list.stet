@@ -1,8 +1,8 @@
 // Lists every position's errors as CSV, for plotting. Names and figures are as in the report.
 import ./accuracy { Errors }
 import ./calibration { Position }
-import ./report { numeral }
-import ./rounding { Outcome }
+import ./rounding { Outcome, has_real_errors }
+import ./showing { are_fair, numeral, shown_errors, shown_name }
 
 const header = "slot,position,status,determinant,back_focus\n"
 
@@ -42,11 +42,11 @@ spec fn is_row_of(
   match outcome {
     :stored(rounding) => any figures: Errors {
       line == start + "stored,".bytes + written(figures) + "\n".bytes
-        and report.are_fair(figures, rounding.errors, bounds)
+        and are_fair(figures, rounding.errors, bounds)
     }
     :missed(errors) => any figures: Errors {
       line == start + "missed,".bytes + written(figures) + "\n".bytes
-        and report.are_fair(figures, errors, bounds)
+        and are_fair(figures, errors, bounds)
     }
     :out_of_range => line == start + "out of range,,\n".bytes
   }
@@ -59,7 +59,7 @@ spec fn written(figures: Errors) -> [u8] {
 
 pub fn text(positions: [Position], outcomes: [Outcome], bounds: Errors) -> Text {
   require positions.size == outcomes.size
-  proved require every outcome in outcomes { report.has_real_errors(outcome) }
+  proved require every outcome in outcomes { has_real_errors(outcome) }
   claim is_list_of(result.bytes, positions, outcomes, bounds)
 
   var list: Text = header
@@ -80,13 +80,11 @@ pub fn text(positions: [Position], outcomes: [Outcome], bounds: Errors) -> Text 
 }
 
 fn row(slot: Int, position: Position, outcome: Outcome, bounds: Errors) -> Text {
-  claim if report.has_real_errors(outcome) {
-    is_row_of(result.bytes, slot, position, outcome, bounds)
-  }
+  claim if has_real_errors(outcome) { is_row_of(result.bytes, slot, position, outcome, bounds) }
 
   rest = match outcome {
-    :stored(rounding) => "stored,{figure_cells(report.shown_errors(rounding.errors, bounds))}"
-    :missed(errors) => "missed,{figure_cells(report.shown_errors(errors, bounds))}"
+    :stored(rounding) => "stored,{figure_cells(shown_errors(rounding.errors, bounds))}"
+    :missed(errors) => "missed,{figure_cells(shown_errors(errors, bounds))}"
     :out_of_range => "out of range,,"
   }
 
@@ -101,6 +99,6 @@ fn figure_cells(figures: Errors) -> Text {
 
 // The csv module would also quote a name that starts with a byte-order mark.
 fn name_cell(position: Position) -> Text {
-  name = report.shown_name(position)
+  name = shown_name(position)
   if name.has(',') or name.has('"') { `"` + name.replace(`"`, `""`) + `"` } else { name }
 }

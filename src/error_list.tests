@@ -49,6 +49,6 @@ test "whatever the names are, a CSV reader finds each in its own row" (names: Li
   rows = csv.rows(list, ',')
   expect rows.size == names.size + 1 and list.count("\n") == rows.size
   for slot, position in positions {
-    expect rows[slot + 1] == ["{slot}", report.shown_name(position), "stored", "0", "1"]
+    expect rows[slot + 1] == ["{slot}", shown_name(position), "stored", "0", "1"]
   }
 }

@@ -6,7 +6,8 @@ import printf
 import ./accuracy { Errors, is_real }
 import ./calibration { Position }
 import ./neighbors
-import ./rounding { Outcome }
+import ./rounding { Outcome, has_real_errors }
+import ./showing { are_fair, numeral, shown, shown_errors, shown_name }
 
 data Measured { slot: Int, errors: Errors }
 
@@ -148,42 +149,8 @@ fn worst_line(label: Str, figure: Figure, positions: [Position], bound: F64) -> 
   "  {label} {numeral(figure.error)} at {place(positions, figure.slot)}, bound {numeral(bound)}\n"
 }
 
-// A proof can't follow how a float is written, but knows that this gives one text for each.
-pub fn numeral(x: F64) -> Text { "{x}" }
-
 fn place(positions: [Position], slot: Int) -> Text {
   claim result.bytes == named(positions, slot)
 
   "{shown_name(positions[slot])} (slot {slot})"
-}
-
-pub fn shown_name(position: Position) -> Text { printf.replace_control_chars(position.name) }
-
-pub fn shown_errors(errors: Errors, bounds: Errors) -> Errors {
-  claim if is_real(errors) { are_fair(result, errors, bounds) }
-
-  Errors {
-    determinant: shown(errors.determinant, bounds.determinant),
-    back_focus: shown(errors.back_focus, bounds.back_focus),
-  }
-}
-
-// Shortens an error for printing, without understating it or moving it across its bound.
-fn shown(error: F64, bound: F64) -> F64 {
-  claim if error >= 0.0 { is_fair(result, error, bound) }
-
-  short = up_to_three_digits(error)
-  if not (short >= error) { panic("an error was rounded down") }
-  if error <= bound < short { bound } else { short }
-}
-
-fn up_to_three_digits(x: F64) -> F64 {
-  (all_digits, first_exponent) = x.decimal_digits() else return x
-  var digits = all_digits, exponent = first_exponent
-  while digits >= 1000 {
-    digits = digits.ceil_div(10)
-    exponent += 1
-  }
-
-  F64.from_decimal(digits, exponent)
 }

@@ -68,25 +68,6 @@ spec fn covers(worst: Worst, errors: Errors) -> Bool {
   errors.determinant <= worst.determinant.error and errors.back_focus <= worst.back_focus.error
 }
 
-pub spec fn are_fair(figures: Errors, errors: Errors, bounds: Errors) -> Bool {
-  is_fair(figures.determinant, errors.determinant, bounds.determinant)
-    and is_fair(figures.back_focus, errors.back_focus, bounds.back_focus)
-}
-
-// Whether a figure is no less than the error that it stands for, and on the same side of the bound.
-spec fn is_fair(figure: F64, error: F64, bound: F64) -> Bool {
-  figure >= error and (figure <= bound) == (error <= bound)
-}
-
-// So none is a NaN, which can't be compared.
-pub spec fn has_real_errors(outcome: Outcome) -> Bool {
-  match outcome {
-    :stored(rounding) => is_real(rounding.errors)
-    :missed(errors) => is_real(errors)
-    :out_of_range => true
-  }
-}
-
 spec fn section(heading: [u8], worst: Worst, positions: [Position], bounds: Errors) -> [u8] {
   opaque
   heading

@@ -37,6 +37,15 @@ pub spec fn is_right(outcome: Outcome, truth: Moved, bounds: Errors) -> Bool {
   }
 }
 
+// None of its errors is negative, or a NaN, which can't be compared.
+pub spec fn has_real_errors(outcome: Outcome) -> Bool {
+  match outcome {
+    :stored(rounding) => is_real(rounding.errors)
+    :missed(errors) => is_real(errors)
+    :out_of_range => true
+  }
+}
+
 pub spec fn is_rounding_of(matrix: Matrix<F16>, truth: Moved) -> Bool {
   is_in_range(truth)
     and neighbors.is_next_to(matrix.a, truth.a())
