@@ -9,11 +9,9 @@ import ./neighbors
 import ./rounding { Outcome, has_real_errors }
 import ./showing { are_fair, numeral, shown, shown_errors, shown_name }
 
-data Measured { slot: Int, errors: Errors }
-
-// The largest error of one kind, as it's shown, with the slot that has it.
-data Figure { error: F64, slot: Int }
-data Worst { determinant: Figure, back_focus: Figure }
+// The largest error of one kind, and the first slot that has it.
+data WorstError { error: F64, slot: Int }
+data Worst { determinant: WorstError, back_focus: WorstError }
 
 const in_table_heading = "Worst errors in the table:\n"
 const with_failures_heading = "Worst errors, counting failures:\n"
@@ -85,54 +83,51 @@ fn worst_errors(positions: [Position], outcomes: [Outcome], bounds: Errors) -> T
   proved require every outcome in outcomes { has_real_errors(outcome) }
   claim gives_worst(result.bytes, positions, outcomes, bounds)
 
-  var stored = List<Measured>(), measured = List<Measured>()
-  for slot, outcome in outcomes {
-    invariant measured.size >= stored.size
-    invariant every done in outcomes[..slot] {
-      match done {
-        :stored(rounding) =>
-          has_errors(stored, rounding.errors) and has_errors(measured, rounding.errors)
-        :missed(errors) => has_errors(measured, errors) and measured.size > stored.size
-        :out_of_range => true
-      }
-    }
-
-    match outcome {
-      :stored(rounding) => {
-        stored.push(Measured { slot, errors: rounding.errors })
-        measured.push(Measured { slot, errors: rounding.errors })
-      }
-      :missed(errors) => measured.push(Measured { slot, errors })
-      :out_of_range => {}
-    }
-  }
-
   var in_table = "", with_failures = ""
-  if not stored.is_empty() {
-    worst = worst_of(stored, bounds)
+  if outcomes.any(outcome => outcome is :stored(_)) {
+    worst = worst_of(outcomes, bounds, counts_missed: false)
     in_table = worst_text(in_table_heading, worst, positions, bounds)
   }
 
-  if measured.size > stored.size {
-    worst = worst_of(measured, bounds)
+  if outcomes.any(outcome => outcome is :missed(_)) {
+    worst = worst_of(outcomes, bounds, counts_missed: true)
     with_failures = worst_text(with_failures_heading, worst, positions, bounds)
   }
 
   in_table + with_failures
 }
 
-fn worst_of(measured: [Measured], bounds: Errors) -> Worst {
-  proved require every each in measured { is_real(each.errors) }
-  claim every each in measured { covers(result, each.errors) }
+// Returns the worst errors as they're shown.
+fn worst_of(outcomes: [Outcome], bounds: Errors, counts_missed: Bool) -> Worst {
+  proved require every outcome in outcomes { has_real_errors(outcome) }
+  claim covers_stored(result, outcomes)
+  claim if counts_missed { covers_missed(result, outcomes) }
 
-  determinant = measured.max_by(each => each.errors.determinant) else panic("nothing was measured")
-  back_focus = measured.max_by(each => each.errors.back_focus) else panic("nothing was measured")
-  determinant_shown = shown(determinant.errors.determinant, bounds.determinant)
-  back_focus_shown = shown(back_focus.errors.back_focus, bounds.back_focus)
-  Worst {
-    determinant: Figure { error: determinant_shown, slot: determinant.slot },
-    back_focus: Figure { error: back_focus_shown, slot: back_focus.slot },
+  var so_far: Worst? = none
+  for slot, outcome in outcomes {
+    invariant is_worst_so_far(so_far, outcomes[..slot], counts_missed)
+
+    errors = match outcome {
+      :stored(rounding) => rounding.errors
+      :missed(best) if counts_missed => best
+      :missed(_) | :out_of_range => continue
+    }
+
+    so_far = Worst {
+      determinant: worse(so_far?.determinant, errors.determinant, slot),
+      back_focus: worse(so_far?.back_focus, errors.back_focus, slot),
+    }
   }
+
+  Worst { determinant, back_focus } = so_far else panic("nothing was measured")
+  Worst {
+    determinant: WorstError { ..determinant, error: shown(determinant.error, bounds.determinant) },
+    back_focus: WorstError { ..back_focus, error: shown(back_focus.error, bounds.back_focus) },
+  }
+}
+
+fn worse(so_far: WorstError?, error: F64, slot: Int) -> WorstError {
+  if so_far is some(worst) and worst.error >= error { worst } else { WorstError { error, slot } }
 }
 
 fn worst_text(heading: Str, worst: Worst, positions: [Position], bounds: Errors) -> Text {
@@ -143,10 +138,10 @@ fn worst_text(heading: Str, worst: Worst, positions: [Position], bounds: Errors)
     + worst_line("back focus ", worst.back_focus, positions, bounds.back_focus)
 }
 
-fn worst_line(label: Str, figure: Figure, positions: [Position], bound: F64) -> Text {
-  claim result.bytes == figure_line(label.bytes, figure, positions, bound)
+fn worst_line(label: Str, worst: WorstError, positions: [Position], bound: F64) -> Text {
+  claim result.bytes == error_line(label.bytes, worst, positions, bound)
 
-  "  {label} {numeral(figure.error)} at {place(positions, figure.slot)}, bound {numeral(bound)}\n"
+  "  {label} {numeral(worst.error)} at {place(positions, worst.slot)}, bound {numeral(bound)}\n"
 }
 
 fn place(positions: [Position], slot: Int) -> Text {

@@ -71,18 +71,18 @@ spec fn covers(worst: Worst, errors: Errors) -> Bool {
 spec fn section(heading: [u8], worst: Worst, positions: [Position], bounds: Errors) -> [u8] {
   opaque
   heading
-    + figure_line("determinant", worst.determinant, positions, bounds.determinant)
-    + figure_line("back focus ", worst.back_focus, positions, bounds.back_focus)
+    + error_line("determinant", worst.determinant, positions, bounds.determinant)
+    + error_line("back focus ", worst.back_focus, positions, bounds.back_focus)
 }
 
-spec fn figure_line(label: [u8], figure: Figure, positions: [Position], bound: F64) -> [u8] {
+spec fn error_line(label: [u8], worst: WorstError, positions: [Position], bound: F64) -> [u8] {
   opaque
   "  ".bytes
     + label
     + " ".bytes
-    + numeral(figure.error).bytes
+    + numeral(worst.error).bytes
     + " at ".bytes
-    + named(positions, figure.slot)
+    + named(positions, worst.slot)
     + ", bound ".bytes
     + numeral(bound).bytes
     + "\n".bytes
