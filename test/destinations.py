@@ -6,16 +6,9 @@ A run has to deliver them all, each alone in its place, or else refuse and deliv
 import itertools
 import os
 import subprocess
-import tempfile
 
-LENS = "position,a,b,c,d\nwide,1,8,-0.03125,0.75\n"
-TABLE = bytes.fromhex("003c 0048 00a8 003a")
-REPORT = b"""Stored 1 of 1 position.
-Worst errors in the table:
-  determinant 0 at wide (slot 0), bound 0
-  back focus  0 at wide (slot 0), bound 0
-"""
-LIST = b"slot,position,status,determinant,back_focus\n0,wide,stored,0,0\n"
+from harness import LIST, REPORT, TABLE, enter_new_folder, read_files, run
+
 FILES = ["one", "two"]
 PIPES = ["first pipe", "second pipe"]
 LINKS = {"loop": "loop", "to-bad": "lens.csv/t", "to-missing": "missing/t", "to-new": "linked"}
@@ -35,19 +28,9 @@ def open_place(place):
 def names(place, is_stdout):
     yield "/dev/fd/{fd}"
     if place in FILES:
-        yield from [place, f"./{place}", "{folder}/" + place, f"{place}.link"]
+        yield from [place, f"./{place}", f"$PWD/{place}", f"{place}.link"]
     if is_stdout:
         yield from ["/dev/stdout", "/dev/./stdout", "/dev/fd/1"]
-
-
-def run(out, stdout, fds=(), errors=None):
-    with open("lens.csv", "w") as file:
-        file.write(LENS)
-    options = ["-o", out, "--det-bound", "0", "--focus-bound", "0"]
-    if errors is not None:
-        options += ["--errors", errors]
-    command = [os.environ["PROGRAM"], "lens.csv", *options]
-    return subprocess.run(command, stdout=stdout, stderr=subprocess.PIPE, pass_fds=fds, timeout=60)
 
 
 def close_and_read(places):
@@ -60,105 +43,83 @@ def close_and_read(places):
     return delivered
 
 
-def check(table_to, report_to, name):
+def check_places(output, output_to, report_to, name):
+    """Sends the table or the list to a place by this name. The list's table goes to the file one."""
+    enter_new_folder()
     places = {place: open_place(place) for place in FILES + PIPES}
-    table_fd, report_fd = places[table_to][0], places[report_to][0]
-    done = run(name.format(fd=table_fd, folder=os.getcwd()), report_fd, [table_fd])
+    fd, report_fd = places[output_to][0], places[report_to][0]
+    done = run(**{"table": "one", output: name.format(fd=fd)}, stdout=report_fd, pass_fds=[fd])
     delivered = close_and_read(places)
 
-    if table_to == report_to:
+    is_list = output == "errors"
+    others = {report_to: REPORT, "one": TABLE} if is_list else {report_to: REPORT}
+    if output_to in others:
         expected = 2, {}
-    elif table_to in PIPES:
+    elif output_to in PIPES:
         expected = 3, {}  # A pipe can't be saved all at once.
     elif name.startswith("/dev/"):
         expected = 2, {}  # Nor can a file, by its descriptor.
     else:
-        expected = 0, {table_to: TABLE, report_to: REPORT}
-    assert (done.returncode, delivered) == expected, (name, table_to, report_to, delivered, done)
+        expected = 0, {**others, output_to: LIST if is_list else TABLE}
+    assert (done.returncode, delivered) == expected, (output_to, report_to, delivered, done)
+    assert (b"--errors" in done.stderr) == (is_list and done.returncode != 0), done
 
 
-def check_list(list_to, report_to, name):
-    """The table goes to the file one."""
-    places = {place: open_place(place) for place in FILES + PIPES}
-    list_fd, report_fd = places[list_to][0], places[report_to][0]
-    done = run("one", report_fd, [list_fd], name.format(fd=list_fd, folder=os.getcwd()))
-    delivered = close_and_read(places)
-
-    if list_to in ("one", report_to):
-        expected = 2, {}
-    elif list_to in PIPES:
-        expected = 3, {}
-    elif name.startswith("/dev/"):
-        expected = 2, {}
-    else:
-        expected = 0, {"one": TABLE, report_to: REPORT, list_to: LIST}
-    assert (done.returncode, delivered) == expected, (name, list_to, report_to, delivered, done)
-    assert (b"--errors" in done.stderr) == (done.returncode != 0), done
-
-
-def check_new_files(out, errors):
+def check_new_files(table, errors):
     """Neither file is there yet. Each name leads to the file that it ends in."""
-    os.mkdir("sub")
-    os.symlink(".", "here")
+    links = {"here": "."}
     for name in FILES:
-        os.symlink(f"../{name}", f"sub/to-{name}")
-        os.symlink(f"sub/to-{name}", f"twice-to-{name}")
-    done = run(out, subprocess.PIPE, errors=errors)
+        links |= {f"sub/to-{name}": f"../{name}", f"twice-to-{name}": f"sub/to-{name}"}
+    enter_new_folder(links=links)
+    done = run(table=table, errors=errors)
 
-    delivered = {name: open(name, "rb").read() for name in FILES if os.path.exists(name)}
+    delivered = read_files(FILES)
     if errors.endswith("one"):
         expected = 2, b"", {}
     else:
         expected = 0, REPORT, {"one": TABLE, "two": LIST}
-    assert (done.returncode, done.stdout, delivered) == expected, (out, errors, delivered, done)
+    assert (done.returncode, done.stdout, delivered) == expected, (delivered, done)
 
 
-def check_blame(out, errors):
+def check_blame(table, errors):
     """At least one path is bad. The message names a bad one, with --errors if it's the list's."""
+    enter_new_folder({"old-table": b"", "old-list": b""}, LINKS)
     os.mkdir("folder")
-    for name in ("old-table", "old-list"):
-        open(name, "w").close()
-    for name, target in LINKS.items():
-        os.symlink(target, name)
-    done = run(out, subprocess.PIPE, errors=errors)
+    done = run(table=table, errors=errors)
 
-    blames = [f'zoomtable: "{out}": '] if out in BAD_PATHS else []
+    blames = [f'zoomtable: "{table}": '] if table in BAD_PATHS else []
     blames += [f'zoomtable: --errors: "{errors}": '] if errors in BAD_PATHS else []
     message = done.stderr.decode().splitlines()[-1]
     assert (done.returncode, done.stdout) == (3, b"") and message.startswith(tuple(blames)), done
 
 
+def check_thrown_away():
+    """Someone who only wants the report, or the exit code, can throw the rest away."""
+    enter_new_folder()
+    assert run(table="/dev/null").stdout == REPORT
+    for errors in (None, "/dev/null", "list"):
+        assert run(table="/dev/null", errors=errors, stdout=subprocess.DEVNULL).returncode == 0
+    assert read_files(["list"]) == {"list": LIST}
+
+
 def main():
-    top = os.getcwd()
-    for table_to, report_to in itertools.product(FILES + PIPES, repeat=2):
-        for name in names(table_to, table_to == report_to):
-            os.chdir(tempfile.mkdtemp(dir=top))
-            check(table_to, report_to, name)
+    for output, report_places in [("table", FILES + PIPES), ("errors", ["two", *PIPES])]:
+        for output_to, report_to in itertools.product(FILES + PIPES, report_places):
+            for name in names(output_to, output_to == report_to):
+                check_places(output, output_to, report_to, name)
 
-    for list_to, report_to in itertools.product(FILES + PIPES, ["two", *PIPES]):
-        for name in names(list_to, list_to == report_to):
-            os.chdir(tempfile.mkdtemp(dir=top))
-            check_list(list_to, report_to, name)
-
-    ways = ["", "./", "{folder}/", "sub/../", "here/", "sub/to-", "twice-to-"]
+    ways = ["", "./", "$PWD/", "sub/../", "here/", "sub/to-", "twice-to-"]
     for table_way, list_way, list_to in itertools.product(ways, ways, FILES):
-        os.chdir(folder := tempfile.mkdtemp(dir=top))
-        check_new_files(*(way.format(folder=folder) for way in (table_way + "one", list_way + list_to)))
+        check_new_files(table_way + "one", list_way + list_to)
 
-    for out, errors in [
+    for table, errors in [
         *itertools.product(BAD_PATHS, ["old-list", "new", "to-new", "/dev/null"]),
         *itertools.product(["old-table", "new", "to-new", "/dev/null"], BAD_PATHS),
         *itertools.permutations(["lens.csv/t", "folder", "loop", "to-missing", "/dev/fd/99"], 2),
     ]:
-        os.chdir(tempfile.mkdtemp(dir=top))
-        check_blame(out, errors)
+        check_blame(table, errors)
 
-    # Someone who only wants the report, or the exit code, can throw the rest away.
-    assert run("/dev/null", subprocess.PIPE).stdout == REPORT
-    assert run("/dev/null", subprocess.DEVNULL).returncode == 0
-    assert run("/dev/null", subprocess.DEVNULL, errors="/dev/null").returncode == 0
-    assert run("/dev/null", subprocess.DEVNULL, errors="list").returncode == 0
-    assert open("list", "rb").read() == LIST
+    check_thrown_away()
 
 
 main()

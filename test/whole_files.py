@@ -4,32 +4,22 @@
 The calibration file never changes, and the table and the list are each the old one or the new one.
 """
 import itertools
-import os
-import subprocess
-import tempfile
 
+from harness import enter_new_folder, lens_of, list_of, read_files, run, table_of
+
+# A limit on a file's size stands in for a full disk, and the files are too large for it.
+FULL_DISK = "ulimit -f 1"
 POSITIONS = 200
-LENS = b"position,a,b,c,d\n" + b"wide,1,8,-0.03125,0.75\n" * POSITIONS
-OLD = {"lens.csv": LENS, "table": b"old table\n" * 500, "list": b"old list\n" * 500}
-NEW = {
-    "lens.csv": LENS,
-    "table": bytes.fromhex("003c 0048 00a8 003a") * POSITIONS,
-    "list": b"slot,position,status,determinant,back_focus\n"
-    + b"".join(b"%d,wide,stored,0,0\n" % slot for slot in range(POSITIONS)),
-}
-TOP = os.getcwd()
+
+# The outputs are named after run's parameters for them.
+OLD = {"lens.csv": lens_of(POSITIONS), "table": b"old table\n" * 500, "errors": b"old list\n" * 500}
+NEW = {"lens.csv": lens_of(POSITIONS), "table": table_of(POSITIONS), "errors": list_of(POSITIONS)}
 
 
-def run(files, line, lens="lens.csv", table="table", list="list", before=""):
-    """Runs a shell's line in a new folder that has the files. Returns the run and what's left."""
-    os.chdir(tempfile.mkdtemp(dir=TOP))
-    for name, contents in files.items():
-        with open(name, "wb") as file:
-            file.write(contents)
-    command = f'"$PROGRAM" {lens} -o {table} --errors {list} --det-bound 0 --focus-bound 0'
-    script = f"set -e\n{before}\nexec {command} {line}"
-    done = subprocess.run(["sh", "-c", script], stdin=subprocess.DEVNULL, capture_output=True, timeout=60)
-    return done, {name: open(name, "rb").read() for name in OLD if os.path.exists(name)}
+def run_among(files, errors="errors", **command):
+    """Runs the program in a new folder that has the files. Returns the run and what's left."""
+    enter_new_folder(files)
+    return run(errors=errors, **command), read_files(OLD)
 
 
 def spellings(name):
@@ -46,12 +36,12 @@ def check_full_disk(output, name, setup, is_there, is_refused):
     for is_full in (False, True):
         names = {output: name.format(file=output)}
         if is_full:
-            names.setdefault("list", "/dev/null")  # Or the table's save would never begin.
-        done, left = run(files, "", before=before + ("; ulimit -f 1" if is_full else ""), **names)
+            names.setdefault("errors", "/dev/null")  # Or the table's save would never begin.
+        done, left = run_among(files, before=f"{before}; {FULL_DISK}" if is_full else before, **names)
 
         expected = (2, files) if is_refused else (3, files) if is_full else (0, NEW)
         assert (done.returncode, left) == expected, (done, {file: len(left[file]) for file in left})
-        assert (b"--errors" in done.stderr) == (output == "list" and done.returncode != 0), done
+        assert (b"--errors" in done.stderr) == (output == "errors" and done.returncode != 0), done
 
 
 def check_names():
@@ -61,7 +51,7 @@ def check_names():
     open_file += ["to-fd", "to-fds/3", "to-dev/fd/3"]
     links = "ln -s /dev/fd/3 to-fd; ln -s /dev/fd to-fds; ln -s /dev to-dev"
 
-    for output in ("table", "list"):
+    for output in ("table", "errors"):
         for name, is_there in itertools.product(plain, (False, True)):
             check_full_disk(output, name, ":", is_there, is_refused=False)
         for name, is_there in itertools.product(in_open_folder, (False, True)):
@@ -73,32 +63,32 @@ def check_names():
         # Stet doesn't let these be looked up, so the run stops there.
         for name in ("/dev/fd/4/link", "/proc/thread-self/fd/3"):
             before = f"ln -s {output} link"
-            done, left = run(OLD, f"3<>{output} 4<.", before=before, **{output: name})
+            done, left = run_among(OLD, redirect=f"3<>{output} 4<.", before=before, **{output: name})
             assert (done.returncode, left) == (3, OLD), done
 
     # A descriptor that has no file to cut off isn't refused.
-    done, left = run(OLD, "3>/dev/null", table="/dev/fd/3", list="/dev/stdin")
+    done, left = run_among(OLD, redirect="3>/dev/null", table="/dev/fd/3", errors="/dev/stdin")
     assert (done.returncode, left) == (0, OLD), done
-    done, left = run(OLD, "", list="/dev/fd/99")
+    done, left = run_among(OLD, errors="/dev/fd/99")
     assert (done.returncode, left) == (3, OLD), done
 
 
 def check_report():
     """Reads the calibration by each of its names, and sends the report to each."""
-    before = "ln -s lens.csv link; ln lens.csv hard"
+    before = "ln -s lens.csv link; ln lens.csv hard; exec <lens.csv 3<lens.csv"
     names = ["lens.csv", "./lens.csv", "$PWD/lens.csv", "link", "hard"]
     for lens, name, mode in itertools.product([*names, "/dev/stdin", "/dev/fd/3"], names, (">>", "<>")):
-        done, left = run(OLD, f"<lens.csv 3<lens.csv 1{mode}{name}", lens, before=before)
+        done, left = run_among(OLD, lens=lens, redirect=f"1{mode}{name}", before=before)
         assert (done.returncode, left) == (2, OLD), done
         assert done.stderr == b"zoomtable: the report would go to the calibration file\n", done
 
-        done, left = run(OLD, f"<lens.csv 3<lens.csv 1{mode}report", lens, before=before)
+        done, left = run_among(OLD, lens=lens, redirect=f"1{mode}report", before=before)
         assert (done.returncode, left) == (0, NEW), done
 
 
 def check_messages():
     """Ends a run in each way that it can, with the standard error sent to each file."""
-    saved = {**OLD, "list": NEW["list"]}
+    saved = {**OLD, "errors": NEW["errors"]}
     endings = [
         # The exit code, what's left, and how it comes about
         (0, NEW, "", {}),
@@ -107,18 +97,18 @@ def check_messages():
         (2, OLD, "", {"lens": "missing.csv"}),
         (2, OLD, "", {"lens": "/dev/null"}),
         (2, OLD, "", {"table": "/dev/stderr"}),
-        (2, OLD, "", {"list": "/dev/fd/2"}),
-        (2, OLD, "", {"list": "to-stderr"}),
-        (3, OLD, "", {"list": "missing/list"}),
-        (3, OLD, "", {"list": "loop"}),
+        (2, OLD, "", {"errors": "/dev/fd/2"}),
+        (2, OLD, "", {"errors": "to-stderr"}),
+        (3, OLD, "", {"errors": "missing/list"}),
+        (3, OLD, "", {"errors": "loop"}),
         (3, saved, "", {"table": "missing/table"}),
         (3, saved, "", {"table": "lens.csv/table"}),
         (3, NEW, ">/dev/full", {}),
     ]
     for (code, expected, line, changes), file, mode in itertools.product(endings, OLD, (">>", "<>")):
-        names = {"lens": "lens.csv", "table": "table", "list": "list", **changes}
+        names = {"lens": "lens.csv", "table": "table", "errors": "errors", **changes}
         before = "ln -s /dev/stderr to-stderr; ln -s loop loop"
-        done, left = run(OLD, f"{line} 2{mode}{file}", before=before, **names)
+        done, left = run_among(OLD, redirect=f"{line} 2{mode}{file}", before=before, **names)
         assert done.returncode == code, done
 
         # A file that the run wasn't told of is only a log.
@@ -128,10 +118,10 @@ def check_messages():
             assert b"zoomtable: " in left[file], done
 
     # The shell has emptied the file here, and a failed run leaves it so.
-    for file in ("table", "list"):
-        done, left = run(OLD, f"2>{file}", before="ulimit -f 1")
+    for file in ("table", "errors"):
+        done, left = run_among(OLD, redirect=f"2>{file}", before=FULL_DISK)
         assert (done.returncode, left) == (3, {**OLD, file: b""}), done
-        done, left = run(OLD, f"2>{file}")
+        done, left = run_among(OLD, redirect=f"2>{file}")
         assert (done.returncode, left) == (0, NEW), done
 
 
