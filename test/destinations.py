@@ -63,6 +63,9 @@ def check_places(output, output_to, report_to, name):
         expected = 0, {**others, output_to: LIST if is_list else TABLE}
     assert (done.returncode, delivered) == expected, (output_to, report_to, delivered, done)
     assert (b"--errors" in done.stderr) == (is_list and done.returncode != 0), done
+    if output_to == report_to:
+        noun = b"list" if is_list else b"table"
+        assert b"the %s and the report would go to the same place" % noun in done.stderr, done
 
 
 def check_new_files(table, errors):
@@ -91,6 +94,10 @@ def check_blame(table, errors):
     blames += [f'zoomtable: --errors: "{errors}": '] if errors in BAD_PATHS else []
     message = done.stderr.decode().splitlines()[-1]
     assert (done.returncode, done.stdout) == (3, b"") and message.startswith(tuple(blames)), done
+    if blames == ['zoomtable: "missing/t": ']:
+        assert message.endswith("no such file or folder"), done
+    if errors in BAD_PATHS:
+        assert read_files(["old-table", "new", "linked"]) == {"old-table": b""}, done
 
 
 def check_thrown_away():
@@ -113,7 +120,7 @@ def main():
         check_new_files(table_way + "one", list_way + list_to)
 
     for table, errors in [
-        *itertools.product(BAD_PATHS, ["old-list", "new", "to-new", "/dev/null"]),
+        *itertools.product(BAD_PATHS, [None, "old-list", "new", "to-new", "/dev/null"]),
         *itertools.product(["old-table", "new", "to-new", "/dev/null"], BAD_PATHS),
         *itertools.permutations(["lens.csv/t", "folder", "loop", "to-missing", "/dev/fd/99"], 2),
     ]:

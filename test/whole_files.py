@@ -33,10 +33,12 @@ def check_full_disk(output, name, setup, is_there, is_refused):
     """Gives the output this name, on a disk with room and on one that fills up during its save."""
     files = {file: contents for file, contents in OLD.items() if is_there or file != output}
     before = f"ln -s {output} link; {setup}".format(file=output)
-    for is_full in (False, True):
-        names = {output: name.format(file=output)}
-        if is_full:
-            names.setdefault("errors", "/dev/null")  # Or the table's save would never begin.
+
+    # A list would fill the disk before the table's save began.
+    no_list = [{"errors": None}, {"errors": "/dev/null"}]
+    others = no_list if output == "table" else [{"table": "table"}, {"table": "/dev/null"}]
+    for is_full, other in [(False, {}), *((True, other) for other in others)]:
+        names = {output: name.format(file=output), **other}
         done, left = run_among(files, before=f"{before}; {FULL_DISK}" if is_full else before, **names)
 
         expected = (2, files) if is_refused else (3, files) if is_full else (0, NEW)
@@ -73,17 +75,27 @@ def check_names():
     assert (done.returncode, left) == (3, OLD), done
 
 
-def check_report():
-    """Reads the calibration by each of its names, and sends the report to each."""
+def check_calibration():
+    """Reads the calibration by each of its names, and sends each output to each."""
     before = "ln -s lens.csv link; ln lens.csv hard; exec <lens.csv 3<lens.csv"
     names = ["lens.csv", "./lens.csv", "$PWD/lens.csv", "link", "hard"]
-    for lens, name, mode in itertools.product([*names, "/dev/stdin", "/dev/fd/3"], names, (">>", "<>")):
-        done, left = run_among(OLD, lens=lens, redirect=f"1{mode}{name}", before=before)
-        assert (done.returncode, left) == (2, OLD), done
-        assert done.stderr == b"zoomtable: the report would go to the calibration file\n", done
 
-        done, left = run_among(OLD, lens=lens, redirect=f"1{mode}report", before=before)
-        assert (done.returncode, left) == (0, NEW), done
+    def check_refused(message, **command):
+        done, left = run_among(OLD, before=before, **command)
+        assert (done.returncode, left, done.stderr) == (2, OLD, b"zoomtable: %s\n" % message), done
+        assert read_files(["link", "hard"]) == {"link": OLD["lens.csv"], "hard": OLD["lens.csv"]}, done
+
+    for lens, name in itertools.product([*names, "/dev/stdin", "/dev/fd/3"], names):
+        check_refused(b"--errors: the list would overwrite the calibration file", lens=lens, errors=name)
+        for errors in (None, "errors"):
+            command = {"lens": lens, "errors": errors}
+            check_refused(b"the table would overwrite the calibration file", table=name, **command)
+            for redirect in (f">>{name}", f"1<>{name}"):
+                check_refused(b"the report would go to the calibration file", redirect=redirect, **command)
+
+        for redirect in (">>report", "1<>report"):
+            done, left = run_among(OLD, lens=lens, redirect=redirect, before=before)
+            assert (done.returncode, left) == (0, NEW), done
 
 
 def check_messages():
@@ -97,6 +109,7 @@ def check_messages():
         (2, OLD, "", {"lens": "missing.csv"}),
         (2, OLD, "", {"lens": "/dev/null"}),
         (2, OLD, "", {"table": "/dev/stderr"}),
+        (2, OLD, ">/dev/full", {"table": "/dev/stderr", "errors": None}),
         (2, OLD, "", {"errors": "/dev/fd/2"}),
         (2, OLD, "", {"errors": "to-stderr"}),
         (3, OLD, "", {"errors": "missing/list"}),
@@ -117,7 +130,19 @@ def check_messages():
         else:
             assert b"zoomtable: " in left[file], done
 
-    # The shell has emptied the file here, and a failed run leaves it so.
+
+def check_emptied_file():
+    """The shell empties the file that it sends the standard error to."""
+    for names, refusal in [
+        ({"table": "/dev/stderr", "errors": None}, b"the table"),
+        ({"table": "missing/table", "errors": "/dev/stderr"}, b"--errors: the list"),
+    ]:
+        done, left = run_among(OLD, redirect="2>table >/dev/full", **names)
+        message = b"zoomtable: %s can't be saved whole under that name\n" % refusal
+        assert (done.returncode, left) == (2, {**OLD, "table": message}), done
+
+    # A failed save leaves it empty. That needs `stet test --thorough --scripts`, since a
+    # development build has Stet log the failed write itself.
     for file in ("table", "errors"):
         done, left = run_among(OLD, redirect=f"2>{file}", before=FULL_DISK)
         assert (done.returncode, left) == (3, {**OLD, file: b""}), done
@@ -126,5 +151,6 @@ def check_messages():
 
 
 check_names()
-check_report()
+check_calibration()
 check_messages()
+check_emptied_file()
