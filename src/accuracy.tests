@@ -1,6 +1,4 @@
-fn matrix(a: F64, b: F64, c: F64, d: F64) -> Matrix<F64> { Matrix { a, b, c, d } }
-
-fn at(plane: F64, original: Matrix<F64>) -> Moved { Moved { original, plane: F16.from_f64(plane) } }
+import ./fixtures { at, matrix }
 
 fn errors_of_nearest(truth: Matrix<F64>) -> Errors {
   measure(at(0.0, truth), truth.map(F16.from_f64))

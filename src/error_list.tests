@@ -1,15 +1,7 @@
 import csv
-import half { F16 }
-import ./optics { Matrix }
-import ./rounding { Rounding }
+import ./fixtures { identity, stored }
 
-const identity = Matrix { a: 1.0, b: 0.0, c: 0.0, d: 1.0 }
 const limits = Errors { determinant: 0.12345, back_focus: 6.7891 }
-
-fn stored(determinant: F64, back_focus: F64) -> Outcome {
-  errors = Errors { determinant, back_focus }
-  :stored(Rounding { matrix: identity.map(F16.from_f64), errors })
-}
 
 fn position_named(name: Str) -> Position { Position { name, matrix: identity } }
 

@@ -18,11 +18,34 @@ const middle = [u8(0x00), 0x3c, 0x00, 0x00, 0x00, 0xa8, 0x00, 0x3c]
 const tele = [u8(0x00), 0x40, 0x00, 0x00, 0x00, 0xa4, 0x00, 0x38]
 const failed = [u8(0x00), 0x7e, 0x00, 0x7e, 0x00, 0x7e, 0x00, 0x7e]
 
+const tight_list = """
+  slot,position,status,determinant,back_focus
+  0,wide,stored,0,0
+  1,middle,missed,0.000245,0.00782
+  2,tele,stored,0,0
+
+  """
+
+const sample: [u8] = embed "../examples/zoom.csv"
+
 const loose = "lens.csv -o table --det-bound 0.001 --focus-bound 0.01"
 const tight = "lens.csv -o table --det-bound 0.001 --focus-bound 0.005"
+const listing = "--errors errors.csv"
 
 fn with_tool(scene: fn()) {
   scenarios.run(main, autostart: false, files: [("lens.csv", lens), ("table", "old")], scene)
+}
+
+// Runs the tool on these rows, with more options after the two bounds.
+fn run_on(rows: Str, det_bound: Str, focus_bound: Str, more: Str = "") -> CommandResult {
+  write_file("lens.csv", "position,a,b,c,d\n{rows}\n")
+  run_command("lens.csv -o table --det-bound {det_bound} --focus-bound {focus_bound} {more}")
+}
+
+fn saved_table() -> List<u8> { read_file_bytes("table") else panic("there's no table") }
+
+fn refused(message: Str) -> CommandResult {
+  CommandResult { exit_code: 2, stderr: "zoomtable: {message}\n" }
 }
 
 test "a lens that meets its bounds is stored whole" with scenarios {
@@ -57,7 +80,8 @@ test "a position that misses its bounds is listed, and its slot is marked" with 
   })
 }
 
-test "so is one that's too large, and its name can't disturb the report" with scenarios {
+test "a position that's too large is listed and marked, and its name can't disturb the report"
+    with scenarios {
   with_tool(() => {
     write_file("lens.csv", "position,a,b,c,d\nfar\u{1b}out,1,70000,0,1\n")
     stdout = """
@@ -70,18 +94,10 @@ test "so is one that's too large, and its name can't disturb the report" with sc
   })
 }
 
-// Runs the tool on a lens that has a failed position, and returns the report.
-fn failure_report(rows: Str, det_bound: Str, focus_bound: Str) -> Text {
-  write_file("lens.csv", "position,a,b,c,d\n{rows}\n")
-  result = run_command("lens.csv -o table --det-bound {det_bound} --focus-bound {focus_bound}")
-  expect result.exit_code == 1 and result.stderr == ""
-  result.stdout
-}
-
 test "a best try has the least back-focus error if that bound is 0" with scenarios {
   with_tool(() => {
     rows = "x,1.2,10,-0.02,0.66"
-    expect failure_report(rows, "0.001", "0") == """
+    stdout = """
       Stored 0 of 1 position.
       FAILED x (slot 0): no rounding meets both bounds (best try: determinant 0.000227, back focus 0.00306)
       Worst errors, counting failures:
@@ -89,6 +105,7 @@ test "a best try has the least back-focus error if that bound is 0" with scenari
         back focus  0.00306 at x (slot 0), bound 0
 
       """
+    expect run_on(rows, "0.001", "0") == CommandResult { exit_code: 1, stdout }
   })
 }
 
@@ -99,7 +116,7 @@ test "a weak lens's best try keeps its focus" with scenarios {
       y,1,1,2e-8,1
       z,1,65505,0,1
       """
-    expect failure_report(rows, "0.001", "0.03") == """
+    stdout = """
       Stored 0 of 3 positions.
       FAILED x (slot 0): no rounding meets both bounds (best try: determinant 0, back focus 984000000)
       FAILED y (slot 1): no rounding meets both bounds (best try: determinant 3.97e-8, back focus 33300000)
@@ -109,6 +126,7 @@ test "a weak lens's best try keeps its focus" with scenarios {
         back focus  984000000 at x (slot 0), bound 0.03
 
       """
+    expect run_on(rows, "0.001", "0.03") == CommandResult { exit_code: 1, stdout }
   })
 }
 
@@ -120,7 +138,7 @@ test "with both bounds at 0, a best try goes by its back focus first" with scena
       60mm,1.2833333333333334,14.166666666666668,-0.016666666666666666,0.5952380952380951
       70mm,1.2,10.0,-0.014285714285714285,0.7142857142857143
       """
-    expect failure_report(rows, "0", "0") == """
+    stdout = """
       Stored 0 of 4 positions.
       FAILED 24mm (slot 0): no rounding meets both bounds (best try: determinant 0.0000659, back focus 0.00953)
       FAILED 28mm (slot 1): no rounding meets both bounds (best try: determinant 0.000204, back focus 0.00855)
@@ -131,6 +149,7 @@ test "with both bounds at 0, a best try goes by its back focus first" with scena
         back focus  0.0107 at 70mm (slot 3), bound 0
 
       """
+    expect run_on(rows, "0", "0") == CommandResult { exit_code: 1, stdout }
   })
 }
 
@@ -143,7 +162,7 @@ test "with only the determinant's bound at 0, a best try goes by its determinant
       50mm,1.4,20.0,-0.02,0.4285714285714286
       y,1,1,2e-8,1
       """
-    expect failure_report(rows, "0", "0.03") == """
+    stdout = """
       Stored 1 of 4 positions.
       FAILED 35mm (slot 1): no rounding meets both bounds (best try: determinant 0.000245, back focus 0.0129)
       FAILED 50mm (slot 2): no rounding meets both bounds (best try: determinant 0.0000296, back focus 0.0443)
@@ -156,6 +175,7 @@ test "with only the determinant's bound at 0, a best try goes by its determinant
         back focus  33300000 at y (slot 3), bound 0.03
 
       """
+    expect run_on(rows, "0", "0.03") == CommandResult { exit_code: 1, stdout }
   })
 }
 
@@ -166,7 +186,7 @@ test "with both bounds above 0, a best try has the least larger share" with scen
       60mm,1.2833333333333334,14.166666666666668,-0.016666666666666666,0.5952380952380951
       70mm,1.2,10.0,-0.014285714285714285,0.7142857142857143
       """
-    expect failure_report(rows, "0.0001", "0.005") == """
+    stdout = """
       Stored 0 of 3 positions.
       FAILED 35mm (slot 0): no rounding meets both bounds (best try: determinant 0.000245, back focus 0.0129)
       FAILED 60mm (slot 1): no rounding meets both bounds (best try: determinant 0.0000783, back focus 0.011)
@@ -176,10 +196,9 @@ test "with both bounds above 0, a best try has the least larger share" with scen
         back focus  0.0129 at 35mm (slot 0), bound 0.005
 
       """
+    expect run_on(rows, "0.0001", "0.005") == CommandResult { exit_code: 1, stdout }
   })
 }
-
-const sample: [u8] = embed "../examples/zoom.csv"
 
 test "the sample gives the report that README.md shows" with scenarios {
   with_tool(() => {
@@ -195,14 +214,6 @@ test "the sample gives the report that README.md shows" with scenarios {
       == CommandResult { stdout }
   })
 }
-
-// Runs the tool on these rows, with more options after the two bounds.
-fn run_on(rows: Str, det_bound: Str, focus_bound: Str, more: Str) -> CommandResult {
-  write_file("lens.csv", "position,a,b,c,d\n{rows}\n")
-  run_command("lens.csv -o table --det-bound {det_bound} --focus-bound {focus_bound} {more}")
-}
-
-fn saved_table() -> List<u8> { read_file_bytes("table") else panic("there's no table") }
 
 test "a plane near the focus lets the sample meet a tighter bound" with scenarios {
   with_tool(() => {
@@ -378,10 +389,6 @@ test "a plane that isn't auto or a number in range is refused" with scenarios {
   })
 }
 
-fn refused(message: Str) -> CommandResult {
-  CommandResult { exit_code: 2, stderr: "zoomtable: {message}\n" }
-}
-
 test "bad input leaves the old table alone" with scenarios {
   with_tool(() => {
     expect run_command("x -o table --det-bound 1 --focus-bound 1")
@@ -493,8 +500,6 @@ test "whatever fails, the table is the old one or the new one" with scenarios {
 test "two runs at once act as if one ran after the other" with scenarios {
   with_tool(() => check_concurrent(loose, tight))
 }
-
-const listing = "--errors errors.csv"
 
 test "the list has a row for each position, as README.md shows" with scenarios {
   with_tool(() => {
@@ -659,14 +664,6 @@ test "new names that differ in case are two files, unless the disk ignores case"
   })
 }
 
-const tight_list = """
-  slot,position,status,determinant,back_focus
-  0,wide,stored,0,0
-  1,middle,missed,0.000245,0.00782
-  2,tele,stored,0,0
-
-  """
-
 test "whatever fails, the list is whole, and is never older than the table" with scenarios {
   with_tool(() => {
     write_file("errors.csv", "stale\n")
@@ -752,7 +749,7 @@ test "repeated positions each have a slot, and the first is named as the worst" 
         back focus  984000000 at weak (slot 2), bound 0.03
 
       """
-    expect run_on(rows, "0.001", "0.03", "") == CommandResult { exit_code: 1, stdout }
+    expect run_on(rows, "0.001", "0.03") == CommandResult { exit_code: 1, stdout }
   })
 }
 
@@ -765,7 +762,7 @@ test "an error that only just meets its bound is shown as the bound" with scenar
         back focus  0.0078125 at middle (slot 0), bound 0.0078125
 
       """
-    expect run_on("middle,1.000244140625,0.0,-0.03125,1.0", "0.0002442", "0.0078125", "")
+    expect run_on("middle,1.000244140625,0.0,-0.03125,1.0", "0.0002442", "0.0078125")
       == CommandResult { stdout }
   })
 }

@@ -28,7 +28,7 @@ test "a move too small for a float to show still decides the neighbors" {
   expect around_moved(0.0, 0.25, 5e-324) == (0.0, F64(1).ldexp(-24))
 }
 
-test "it also decides whether an entry is in range" {
+test "a move too small for a float to show still decides whether an entry is in range" {
   expect neighbors.is_in_range(moved(65_504.0, 0.0, -1e-300, 0.0, 1.0).near.a)
   expect not neighbors.is_in_range(moved(65_504.0, 0.0, 1e-300, 0.0, 1.0).near.a)
   expect not neighbors.is_in_range(moved(0.0, 1e308, 0.0, 1e308, 65_504.0).near.b)

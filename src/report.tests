@@ -1,12 +1,4 @@
-import ./optics { Matrix }
-import ./rounding { Rounding }
-
-const identity = Matrix { a: 1.0, b: 0.0, c: 0.0, d: 1.0 }
-
-fn stored(determinant: F64, back_focus: F64) -> Outcome {
-  errors = Errors { determinant, back_focus }
-  :stored(Rounding { matrix: identity.map(F16.from_f64), errors })
-}
+import ./fixtures { identity, stored }
 
 fn report_of(outcomes: [Outcome]) -> Text {
   positions = List.filled_by(outcomes.size, i => Position { name: "p{i}", matrix: identity })

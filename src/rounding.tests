@@ -1,8 +1,5 @@
 import random
-
-fn matrix(a: F64, b: F64, c: F64, d: F64) -> Matrix<F64> { Matrix { a, b, c, d } }
-
-fn at(plane: F64, original: Matrix<F64>) -> Moved { Moved { original, plane: F16.from_f64(plane) } }
+import ./fixtures { at, matrix }
 
 fn lens(a: F64, b: F64, c: F64, d: F64) -> Moved { at(0.0, matrix(a, b, c, d)) }
 
@@ -68,7 +65,7 @@ test "an entry that affects nothing goes to its nearest neighbor" {
   expect stored_values(truth, limits(1.0, 1.0)) == matrix(1.0, 1.0 + gap, 0.0, 1.0)
 }
 
-test "so it does whichever ways the others go" {
+test "an entry that affects nothing goes to its nearest neighbor, whichever ways the others go" {
   // With c at 0, nothing depends on b. With a at 0, nothing depends on d.
   (first, second) = (1.0 + F64(each(1..10)) * gap / 10.0, 1.0 + F64(each(1..10)) * gap / 10.0)
   idle = 1.0 + 0.9 * gap
