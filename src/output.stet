@@ -1,4 +1,5 @@
-// Works out what every run gives the engineer: the table, the report and whether it's complete.
+// Works out what every run gives the engineer: the table, the report and whether it's complete. It
+// also keeps each position's outcome, from which the list of errors is made if one is asked for.
 import half { F16 }
 import ./accuracy { Errors }
 import ./calibration { Position }
@@ -9,7 +10,12 @@ import ./planes { Request }
 import ./report
 import ./rounding { Outcome }
 
-pub data Output { table: List<u8>, report: Text, is_complete: Bool, outcomes: List<Outcome> }
+pub data Output {
+  table: List<u8>,
+  report: Text,
+  is_complete: Bool,
+  outcomes: List<Outcome>,  // These are for the list, so that it agrees with the table.
+}
 
 // Rules 1 to 5, as the controller sees them. Each position's slot has a rounding of its matrix,
 // moved to the table's own plane, that meets both bounds, or is marked because there's none.

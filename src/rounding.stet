@@ -151,35 +151,35 @@ fn rounded(choices: Matrix<Neighbors>, way: Way) -> Matrix<F16> {
 }
 
 // Puts the most promising first. The sort is stable, so a tie goes to the nearer neighbor.
-fn ranked_ways(truth: Estimate, choices: Matrix<Neighbors>, bounds: Errors) -> [Way; 16] {
+fn ranked_ways(estimate: Estimate, choices: Matrix<Neighbors>, bounds: Errors) -> [Way; 16] {
   claim every way: Way { result.has(way) }
 
-  sensitivity = optics.sensitivity(truth.near)
+  sensitivity = optics.sensitivity(estimate.near)
   var ways: [Way; 16] = [0, 1, 2, 3, 4, 5, 6, 7, 8, 9, 10, 11, 12, 13, 14, 15]
 
   // The sort would work a key out again for each comparison.
   var strains = [(0.0, 0.0); 16]
   for way in ways {
-    strains[way] = strain(predict(sensitivity, truth, rounded(choices, way)), bounds)
+    strains[way] = strain(predict(sensitivity, estimate, rounded(choices, way)), bounds)
   }
 
   ways.sort_by(way => strains[way])
   ways
 }
 
-// Estimates the errors, to first order.
-fn predict(sensitivity: Sensitivity, truth: Estimate, stored: Matrix<F16>) -> Errors {
+// Predicts the errors, to first order.
+fn predict(sensitivity: Sensitivity, estimate: Estimate, stored: Matrix<F16>) -> Errors {
   Errors {
-    determinant: change(sensitivity.determinant, truth, stored).abs(),
-    back_focus: change(sensitivity.back_focus, truth, stored).abs(),
+    determinant: change(sensitivity.determinant, estimate, stored).abs(),
+    back_focus: change(sensitivity.back_focus, estimate, stored).abs(),
   }
 }
 
-fn change(slopes: Matrix<F64>, truth: Estimate, stored: Matrix<F16>) -> F64 {
+fn change(slopes: Matrix<F64>, estimate: Estimate, stored: Matrix<F16>) -> F64 {
   var total = 0.0
   for i in 0..4 {
-    offset = neighbors.widen(stored.entries()[i]) - truth.near.entries()[i]
-    total += slopes.entries()[i] * (offset - truth.remainder.entries()[i])
+    offset = neighbors.widen(stored.entries()[i]) - estimate.near.entries()[i]
+    total += slopes.entries()[i] * (offset - estimate.remainder.entries()[i])
   }
 
   total
