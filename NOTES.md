@@ -46,6 +46,14 @@ These are the ones that neither SPEC.md nor README.md gives.
   unless A is about as small.
 - Of the roundings that meet both bounds, it prefers the one whose larger error, as a share of its
   bound, is predicted to be least. A tie goes by the other error, and then to the nearer neighbors.
+- A failure's best try is chosen from all of its roundings, by their real errors rounded up to
+  64-bit floats, in which shares are worked out too. A finite back-focus error always beats an
+  infinite one. After that:
+  - If both bounds are above 0, the least larger share wins. A tie goes to the least smaller share,
+    then the least back-focus error, and then the least determinant error.
+  - If the focus bound is 0, the least back-focus error wins, and then the least determinant error.
+  - If only the determinant bound is 0, the least determinant error wins, and then the least
+    back-focus error.
 - If a best try's errors are finite, the position can be stored with those as the bounds.
 
 **The plane**
@@ -62,8 +70,11 @@ These are the ones that neither SPEC.md nor README.md gives.
 **The report and the list**
 - An error is rounded up to three digits, or to its bound if it meets that and the bound is nearer.
   An infinite one is `Infinity`. If positions tie for the worst, the first is named.
-- A name in the list is as the report would give it. Nothing but a quote is escaped, even in a name
-  that a spreadsheet would take for a formula.
+- The report only gives the worst errors in the table if something is stored, and those that count
+  failures if there's a best try.
+- The list's lines end in LF, and its names and figures are as the report would give them. A name is
+  quoted only if it has a comma or a quote. Nothing else is escaped, even a name that a spreadsheet
+  would take for a formula.
 
 **Where the output goes**
 - If several things are wrong, the message is about the first of these: the calibration file can't

@@ -212,7 +212,7 @@ fn keep_least(edit tries: List<Errors>, key: fn(Errors) -> F64) {
   tries.retain(errors => key(errors) == least)
 }
 
-// The best try as README.md gives it, with each point in turn narrowing the field.
+// The best try as NOTES.md gives it, with each point in turn narrowing the field.
 fn model_best_try(truth: Moved, bounds: Errors) -> Errors {
   var tries = every_rounding(truth).map(stored => accuracy.measure(truth, stored))
   if tries.any(errors => errors.back_focus.is_finite()) {

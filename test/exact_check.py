@@ -55,7 +55,7 @@ def to_half(distance):
 
 
 def auto_plane(lens, bounds):
-    """The plane that README.md says is chosen, found by trying every rounding at every candidate."""
+    """The plane that NOTES.md says is chosen, found by trying every rounding at every candidate."""
     distances = sorted(-a / c for a, _, c, _ in lens if c != 0 and abs(a / c) <= 65504)
     if not distances:
         return 0.0
@@ -103,7 +103,7 @@ def float_above(error):
 
 
 def best_try_order(found, bounds):
-    """The order that README.md gives, in which errors and shares are compared as floats."""
+    """The order that NOTES.md gives, in which errors and shares are compared as floats."""
     det, focus = map(float_above, found)
     if bounds[1] == 0:
         return focus == math.inf, focus, det

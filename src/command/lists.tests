@@ -2,7 +2,37 @@
 import server/scenarios { CommandResult, read_file, run_command, write_file }
 import ../main { listing, loose, run_on, sample, saved_table, tight, with_tool }
 
-test "the list has a row for each position, as README.md shows" with scenarios {
+test "the sample gives the report and the list that README.md shows" with scenarios {
+  with_tool(() => {
+    write_file("lens.csv", sample)
+    stdout = """
+      Stored 5 of 7 positions.
+      FAILED 35mm (slot 2): no rounding meets both bounds (best try: determinant 0.00029, back focus 0.0105)
+      FAILED 70mm (slot 6): no rounding meets both bounds (best try: determinant 0.000265, back focus 0.0107)
+      Worst errors in the table:
+        determinant 0.00059 at 60mm (slot 5), bound 0.001
+        back focus  0.01 at 42mm (slot 3), bound 0.01
+      Worst errors, counting failures:
+        determinant 0.00059 at 60mm (slot 5), bound 0.001
+        back focus  0.0107 at 70mm (slot 6), bound 0.01
+
+      """
+    expect run_command("{loose} {listing}") == CommandResult { exit_code: 1, stdout }
+    expect read_file("errors.csv") == """
+      slot,position,status,determinant,back_focus
+      0,24mm,stored,0.0000659,0.00953
+      1,28mm,stored,0.000204,0.00855
+      2,35mm,missed,0.00029,0.0105
+      3,42mm,stored,0.000117,0.01
+      4,50mm,stored,0.000107,0.00458
+      5,60mm,stored,0.00059,0.000915
+      6,70mm,missed,0.000265,0.0107
+
+      """
+  })
+}
+
+test "the list has a row for each position, whatever became of it" with scenarios {
   with_tool(() => {
     rows = """
       "50mm, near",1.4,20.0,-0.02,0.4285714285714286
