@@ -14,7 +14,7 @@ matrix is the file's, moved to (a + Pc, b + Pd, c, d) with no rounding. Without 
 6. Neither the report nor the list of errors ever makes an error look smaller than it is.
 7. My files stay whole, whatever goes wrong and by whatever names I give them. Nothing goes into my
    calibration file. The table and the list are each the old one or exactly the new one, and are
-   never cut off or added to, even by a message.
+   never cut off or added to, even by one of the run's messages.
 8. The report never ends up in my table, and the table never takes the report's place.
 9. In a file that's accepted, every line after the header that isn't empty has its own slot, in
    order.
